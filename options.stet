@@ -1,0 +1,17 @@
+import ./pattern { Positive }
+
+// It takes two strays and a new number to start a progression.
+pub type StrayCount = Int where it >= 2
+
+// How a tracker behaves. The defaults suit up to 16 sweeps at a time.
+pub data Options {
+  // How many progressions are followed at once.
+  max_candidates: Positive = 16,
+  // How many of the latest strays may start a progression. To find n sweeps that take turns, this
+  // has to be at least 2n.
+  recent_strays: StrayCount = 64,
+  // How many expected numbers have to follow a candidate's first three before it counts as a sweep.
+  confirmations: Size = 2,
+  // A candidate misses each time that this many numbers go by without the one that it expects.
+  patience: Positive = 24,
+}

@@ -1,0 +1,14 @@
+// What a stream has held so far.
+pub data Stats {
+  numbers: Int,
+  in_sweeps: Int,
+  // This includes the latest strays, and candidates that are still too short, so it can fall.
+  strays: Int,
+}
+
+// The share of the numbers that looked random, from 0 to 1. It's none for an empty stream.
+pub fn Stats.random_share(self) -> F64? { share(@strays, @numbers) }
+
+fn share(part: Int, whole: Int) -> F64? {
+  if whole == 0 { none } else { F64(part) / F64(whole) }
+}

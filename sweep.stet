@@ -1,0 +1,41 @@
+// A pattern, tied to the part of the stream that it describes.
+
+import ./line { Entry, steady_step }
+import ./pattern { Pattern }
+
+// Two numbers always make a progression, so it takes three to start one.
+pub const starting_size = 3
+
+// The numbers that were assigned to one progression. Positions count from 0, and `first_position`
+// also serves as the sweep's id.
+pub type Sweep {
+  pub readonly pattern: Pattern,
+  pub readonly first_position: Size,
+  pub readonly last_position: Size,
+}
+
+internal fn Sweep.start(first: Entry, second: Entry, third: Entry) -> Sweep {
+  stride = steady_step(first.number, second.number, third.number)
+    else panic("a sweep starts with evenly spaced numbers")
+
+  Sweep {
+    pattern: Pattern { start: first.number, stride, size: starting_size },
+    first_position: first.position,
+    last_position: third.position,
+  }
+}
+
+// Adds the number that the pattern goes on to.
+internal fn Sweep.add(edit self, entry: Entry) {
+  @pattern.size += 1
+  @last_position = entry.position
+}
+
+// Returns the numbers that were assigned to this sweep, in the order that they came.
+pub fn Sweep.expand(self) -> List<Int> { @pattern.expand() }
+
+Sweep is Equal
+
+Sweep is Shown {
+  fn text(self) -> Text { "{@pattern}" }
+}

@@ -1,0 +1,42 @@
+import strides { Options, Pattern, Sweep, Tracker }
+
+pub fn run(start: Int, stride: Int, size: Size) -> List<Int> {
+  List.filled_by(size, index => start + index * stride)
+}
+
+// Takes one number from each stream in turn, until they've all run out.
+pub fn interleave(streams: [List<Int>]) -> List<Int> {
+  longest = streams.map(stream => stream.size).max() else 0
+  var numbers = List<Int>()
+  for index in 0..longest {
+    numbers.append(streams.filter_map(stream => stream.get(index)))
+  }
+
+  numbers
+}
+
+// Returns the sweeps that were finished along the way.
+pub fn push_all(edit tracker: Tracker, numbers: [Int]) -> List<Sweep> {
+  var finished = List<Sweep>()
+  for number in numbers {
+    if tracker.push(number).finished is some(sweep) { finished.push(sweep) }
+  }
+
+  finished
+}
+
+pub fn tracker_after(numbers: [Int], options: Options = Options {}) -> Tracker {
+  var tracker = Tracker(options)
+  _ = push_all(edit tracker, numbers)
+  tracker
+}
+
+// Returns the patterns of a whole stream's sweeps, in the order that they were finished.
+pub fn patterns_in(numbers: [Int], options: Options = Options {}) -> List<Pattern> {
+  var tracker = Tracker(options)
+  finished = push_all(edit tracker, numbers)
+  (finished + tracker.finish()).map(sweep => sweep.pattern)
+}
+
+// Three cubes are never evenly spaced, so these stay strays.
+pub fn noise(size: Size) -> List<Int> { List.filled_by(size, index => (1009 + index).pow(3)) }
