@@ -11,15 +11,18 @@ pub type Candidate {
   pub readonly sweep: Sweep,
   // This is none if the next number wouldn't fit in an Int.
   pub readonly expected: Int?,
+  // The expected numbers that have come since it started, or last stopped.
+  pub readonly confirmations: Size,
 }
 
-pub fn Candidate.new(take sweep: Sweep) -> Candidate {
+pub fn Candidate.new(take sweep: Sweep, confirmations: Size) -> Candidate {
   expected = sweep.pattern.at(sweep.pattern.size)
-  Candidate { sweep, expected }
+  Candidate { sweep, expected, confirmations }
 }
 
 // Takes the number that was expected.
-pub fn Candidate.confirm(edit self, entry: Entry) {
+pub fn Candidate.confirm(edit self, entry: Entry, options: Options) {
+  @confirmations = if @has_stopped(entry.position, options) { 1 } else { @confirmations + 1 }
   @sweep.add(entry)
   @expected = @sweep.pattern.at(@sweep.pattern.size)
 }
@@ -36,8 +39,30 @@ pub fn Candidate.is_sweep(self, options: Options) -> Bool {
 // How many numbers have gone by since its last one.
 pub fn Candidate.wait(self, now: Size) -> Int { now - @sweep.last_position - 1 }
 
-// Whether a new candidate may have its place. If one that hasn't missed could lose it, too many
+// Whether it has missed too many times in a row.
+pub fn Candidate.has_stopped(self, now: Size, options: Options) -> Bool {
+  @wait(now) >= i128(options.patience) * options.max_misses
+}
+
+pub fn Candidate.is_predicting(self, now: Size, options: Options) -> Bool {
+  @confirmations >= options.confirmations
+    and not @has_stopped(now, options)
+    and @expected is not none
+}
+
+// The number that it predicts will come after `step` others of its own.
+pub fn Candidate.prediction(self, step: Size, now: Size, options: Options) -> Int? {
+  if @is_predicting(now, options) { @sweep.pattern.at(@size() + step) } else { none }
+}
+
+// Whether a new candidate may have its place. If one that's doing well could lose it, too many
 // sweeps at once would push each other out, and none would be followed.
 pub fn Candidate.may_be_replaced(self, now: Size, options: Options) -> Bool {
-  @wait(now) >= options.patience
+  @wait(now) >= options.patience and not @is_predicting(now, options)
+}
+
+// If several candidates expect a number, the highest takes it. One that predicts comes first, so
+// that a chance candidate can't break a sweep, and then the one that had a number most recently.
+pub fn Candidate.priority(self, now: Size, options: Options) -> (Bool, Size) {
+  (@is_predicting(now, options), @sweep.last_position)
 }

@@ -10,8 +10,11 @@ pub data Options {
   // How many of the latest strays may start a progression. To find n sweeps that take turns, this
   // has to be at least 2n.
   recent_strays: StrayCount = 64,
-  // How many expected numbers have to follow a candidate's first three before it counts as a sweep.
+  // How many expected numbers have to follow a candidate's first three before it counts as a sweep
+  // and predicts. A sweep that has stopped needs this many again.
   confirmations: Size = 2,
   // A candidate misses each time that this many numbers go by without the one that it expects.
   patience: Positive = 24,
+  // A sweep stops predicting after this many misses in a row.
+  max_misses: Positive = 3,
 }

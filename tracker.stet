@@ -13,6 +13,8 @@ pub data Outcome {
   candidate: Size? = none,
   // The ids of what else has just become part of that candidate.
   absorbed: List<Size> = [],
+  // Whether it was one of the tracker's predictions.
+  is_hit: Bool = false,
   // A sweep that was finished to make room. The tracker doesn't keep it.
   finished: Sweep? = none,
 }
@@ -26,6 +28,9 @@ pub type Tracker {
   // How many numbers the tracker has let go of, in finished sweeps and as strays.
   finished_count: Size = 0,
   dropped_count: Size = 0,
+  // How many next values have been predicted, and how many of those came in time.
+  prediction_count: Size = 0,
+  hit_count: Size = 0,
 }
 
 pub fn Tracker.new(options: Options = Options {}) -> Tracker { Tracker { options } }
@@ -38,6 +43,19 @@ pub fn Tracker.push(edit self, number: Int) -> Outcome {
   outcome = @start_candidate() else Outcome {}
   if @strays.size > @options.recent_strays { @drop_oldest_stray() }
   outcome
+}
+
+// Returns the values that are worth preparing for: the next `ahead` of each sweep that predicts.
+// All the nearest ones come first, and none is listed twice.
+pub fn Tracker.predictions(self, ahead: Size = 1) -> List<Int> {
+  var numbers = Set<Int>()
+  for step in 0..ahead {
+    for each in @candidates {
+      if each.prediction(step, @now, @options) is some(number) { numbers.add(number) }
+    }
+  }
+
+  numbers.keys()
 }
 
 // Ends the stream, and returns the sweeps that were still open, in the order that they began. The
@@ -68,15 +86,20 @@ pub fn Tracker.stats(self) -> Stats {
     if each.is_sweep(@options) { in_sweeps += each.size() } else { strays += each.size() }
   }
 
-  Stats { numbers: @now, in_sweeps, strays }
+  pending = @candidates.count(each => each.is_predicting(@now, @options))
+  wasted = @prediction_count - @hit_count - pending
+  Stats { numbers: @now, in_sweeps, strays, hits: @hit_count, wasted }
 }
 
-// If several candidates expect a number, it goes to the one that had a number most recently.
 fn Tracker.find_expecting(self, number: Int) -> Size? {
   var best: Size? = none
   for index, each in @candidates {
     if each.expected != number { continue }
-    if best is some(rival) and @candidates[rival].wait(@now) < each.wait(@now) { continue }
+    if best is some(rival)
+        and @candidates[rival].priority(@now, @options) > each.priority(@now, @options) {
+      continue
+    }
+
     best = index
   }
 
@@ -84,9 +107,13 @@ fn Tracker.find_expecting(self, number: Int) -> Size? {
 }
 
 fn Tracker.extend(edit self, index: Size, number: Int) -> Outcome {
-  @candidates[index].confirm(Entry { position: @now, number })
+  edit chosen = @candidates[index]
+  is_hit = chosen.is_predicting(@now, @options)
+  chosen.confirm(Entry { position: @now, number }, @options)
   @now += 1
-  Outcome { candidate: @candidates[index].id() }
+  if is_hit { @hit_count += 1 }
+  if chosen.is_predicting(@now, @options) { @prediction_count += 1 }
+  Outcome { candidate: chosen.id(), is_hit }
 }
 
 fn Tracker.add_stray(edit self, number: Int) {
@@ -113,7 +140,7 @@ fn Tracker.start_candidate(edit self) -> Outcome? {
   third = @strays.remove(newest)
   second = @strays.remove(line.second)
   first = @strays.remove(line.first)
-  @candidates.push(Candidate(Sweep.start(first, second, third)))
+  @open(Candidate(Sweep.start(first, second, third), 0))
   Outcome { candidate: first.position, absorbed: [second.position], finished }
 }
 
@@ -127,6 +154,11 @@ fn Tracker.find_replaceable(self) -> Size? {
   }
 
   best
+}
+
+fn Tracker.open(edit self, take added: Candidate) {
+  if added.is_predicting(@now, @options) { @prediction_count += 1 }
+  @candidates.push(added)
 }
 
 // Stops following a candidate. If it's too short to be a sweep, its numbers stay strays for good.

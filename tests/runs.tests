@@ -42,7 +42,7 @@ test "only recent strays start a progression" {
 }
 
 test "a sweep is finished when its place is needed" {
-  var tracker = Tracker(Options { max_candidates: 1, patience: 1 })
+  var tracker = Tracker(Options { max_candidates: 1, patience: 1, max_misses: 2 })
   [sweep] = push_all(edit tracker, run(0, 1, 6) + run(1000, 5, 3)) else panic("one is finished")
   expect sweep.expand() == run(0, 1, 6)
   expect sweep.first_position == 0 and sweep.last_position == 5
@@ -68,5 +68,5 @@ test "nothing carries over from a finished stream but the counts" {
   var tracker = tracker_after(run(0, 1, 5) + [100, 110])
   expect tracker.finish().size == 1
   expect tracker.push(5) == Outcome {} and tracker.push(120) == Outcome {}
-  expect tracker.stats() == Stats { numbers: 9, in_sweeps: 5, strays: 4 }
+  expect tracker.stats() == Stats { numbers: 9, in_sweeps: 5, strays: 4, hits: 0, wasted: 1 }
 }

@@ -1,0 +1,73 @@
+import strides { Options, Pattern, Tracker }
+import ./helpers { interleave, noise, patterns_in, push_all, run, tracker_after }
+
+const strict = Options { confirmations: 3, patience: 4, max_misses: 2 }
+
+test "a sweep predicts only after enough confirmations" {
+  expect tracker_after(run(0, 10, each(0..=5)), strict).predictions().is_empty()
+  expect tracker_after(run(0, 10, 6), strict).predictions() == [60]
+}
+
+test "a sweep stops after repeated misses" {
+  expect tracker_after(run(0, 10, 6) + noise(7), strict).predictions() == [60]
+  expect tracker_after(run(0, 10, 6) + noise(8), strict).predictions().is_empty()
+}
+
+test "misses only count if they're in a row" {
+  tracker = tracker_after(run(0, 10, 6) + noise(7) + [60] + noise(14)[7..], strict)
+  expect tracker.predictions() == [70]
+}
+
+test "a sweep that has stopped has to be confirmed again" {
+  var tracker = tracker_after(run(0, 10, 20) + noise(8), strict)
+  for number in [200, 210, 220] {
+    expect tracker.predictions().is_empty()
+    expect not tracker.push(number).is_hit
+  }
+
+  expect tracker.predictions() == [230] and tracker.push(230).is_hit
+}
+
+test "the nearest predictions come first, and none comes twice" {
+  tracker = tracker_after(interleave([run(0, 1, 5), run(900, -10, 5), run(77, 0, 5)]))
+  expect tracker.predictions(3) == [5, 850, 77, 6, 840, 7, 830]
+  expect tracker.predictions(0).is_empty()
+}
+
+test "predictions end at the largest Int" {
+  var tracker = tracker_after(run(Int.max_value() - 5, 1, 5))
+  expect tracker.predictions(4) == [Int.max_value()]
+  expect tracker.push(Int.max_value()).is_hit and tracker.predictions(4).is_empty()
+  expect tracker.stats().hit_rate() == 1.0
+}
+
+test "the hit rate counts a prediction once it has come true or been given up" {
+  var tracker = tracker_after(run(0, 10, 6), strict)
+  expect tracker.stats().hit_rate() is none
+  _ = push_all(edit tracker, [60, 70, 80] + noise(7))
+  expect tracker.stats().hit_rate() == 1.0
+  _ = tracker.push(-1)
+  expect tracker.stats().hit_rate() == 0.75
+
+  // It's too late to be a hit.
+  _ = tracker.push(90)
+  expect tracker.stats().hit_rate() == 0.75
+}
+
+test "a chance candidate doesn't take a number that was predicted" {
+  expect patterns_in(run(0, 10, 6) + [57, 58, 59] + run(60, 10, 2))
+    == [Pattern { start: 0, stride: 10, size: 8 }]
+}
+
+test "a sweep that predicts keeps its place, even after a miss" {
+  options = Options { ..strict, max_candidates: 1 }
+  expect tracker_after(run(0, 10, 6) + run(500, 1, 7), options).predictions() == [60]
+}
+
+test "the largest options don't overflow" {
+  most = Int.max_value()
+  options = Options { max_candidates: most, recent_strays: most, patience: most, max_misses: most }
+  var tracker = Tracker(options)
+  _ = push_all(edit tracker, run(0, 1, 5) + noise(100))
+  expect tracker.predictions() == [5]
+}
