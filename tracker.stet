@@ -33,15 +33,41 @@ pub type Tracker {
   hit_count: Size = 0,
 }
 
+data Start { second_position: Size, finished: Sweep? }
+
+// A block, and the indexes of the candidates that are its first two rows.
+data Block { sweep: Sweep, first: Size, second: Size }
+
 pub fn Tracker.new(options: Options = Options {}) -> Tracker { Tracker { options } }
 
 // Passes in the stream's next number.
 pub fn Tracker.push(edit self, number: Int) -> Outcome {
-  if @find_expecting(number) is some(index) { return @extend(index, number) }
+  var outcome = Outcome {}
+  var index = if @find_expecting(number) is some(expecting) {
+    outcome.is_hit = @extend(expecting, number)
+    expecting
+  } else {
+    @add_stray(number)
+    start = @start_candidate() else {
+      if @strays.size > @options.recent_strays { @drop_oldest_stray() }
+      return outcome
+    }
 
-  @add_stray(number)
-  outcome = @start_candidate() else Outcome {}
-  if @strays.size > @options.recent_strays { @drop_oldest_stray() }
+    outcome.absorbed.push(start.second_position)
+    outcome.finished = start.finished
+    @candidates.size - 1
+  }
+
+  // The number may complete a third row, and that block may be the third of its own kind.
+  while @find_block(index) is some(block) {
+    outcome.absorbed.extend([@candidates[block.second].id(), @candidates[index].id()])
+    @join_rows(block, index)
+    index = @candidates.size - 1
+  }
+
+  taker = @candidates[index]
+  if taker.is_predicting(@now, @options) { @prediction_count += 1 }
+  outcome.candidate = taker.id()
   outcome
 }
 
@@ -106,14 +132,14 @@ fn Tracker.find_expecting(self, number: Int) -> Size? {
   best
 }
 
-fn Tracker.extend(edit self, index: Size, number: Int) -> Outcome {
+// Gives a candidate the number that it expects, and returns whether that was a hit.
+fn Tracker.extend(edit self, index: Size, number: Int) -> Bool {
   edit chosen = @candidates[index]
   is_hit = chosen.is_predicting(@now, @options)
   chosen.confirm(Entry { position: @now, number }, @options)
   @now += 1
   if is_hit { @hit_count += 1 }
-  if chosen.is_predicting(@now, @options) { @prediction_count += 1 }
-  Outcome { candidate: chosen.id(), is_hit }
+  is_hit
 }
 
 fn Tracker.add_stray(edit self, number: Int) {
@@ -128,7 +154,7 @@ fn Tracker.drop_oldest_stray(edit self) {
 
 // Starts a candidate that ends with the newest stray, if two others line up with it and there's
 // room.
-fn Tracker.start_candidate(edit self) -> Outcome? {
+fn Tracker.start_candidate(edit self) -> Start? {
   newest = @strays.size - 1
   line = try find_line(@strays[..newest], @strays[newest].number)
   finished = if @candidates.size < @options.max_candidates {
@@ -140,8 +166,8 @@ fn Tracker.start_candidate(edit self) -> Outcome? {
   third = @strays.remove(newest)
   second = @strays.remove(line.second)
   first = @strays.remove(line.first)
-  @open(Candidate(Sweep.start(first, second, third), 0))
-  Outcome { candidate: first.position, absorbed: [second.position], finished }
+  @candidates.push(Candidate(Sweep.start(first, second, third), 0))
+  Start { second_position: second.position, finished }
 }
 
 // Of the candidates that may be replaced, finds the one that has waited longest.
@@ -156,9 +182,30 @@ fn Tracker.find_replaceable(self) -> Size? {
   best
 }
 
-fn Tracker.open(edit self, take added: Candidate) {
-  if added.is_predicting(@now, @options) { @prediction_count += 1 }
-  @candidates.push(added)
+// Looks for two earlier rows that make a block with this one. It prefers the newest.
+fn Tracker.find_block(self, third: Size) -> Block? {
+  last_row = @candidates[third].sweep
+  for second, middle in reverse @candidates {
+    if not last_row.repeats(middle.sweep) { continue }
+    for first, top in reverse @candidates {
+      if Sweep.of_rows(top.sweep, middle.sweep, last_row) is some(sweep) {
+        return Block { sweep, first, second }
+      }
+    }
+  }
+
+  none
+}
+
+// Replaces three rows with their block, which becomes the newest candidate.
+fn Tracker.join_rows(edit self, block: Block, third: Size) {
+  // The first two rows set the pattern, so each number of the third confirmed it.
+  joined = Candidate(block.sweep, @candidates[third].size())
+  for index in [block.first, block.second, third].sorted().reversed() {
+    _ = @candidates.remove(index)
+  }
+
+  @candidates.push(joined)
 }
 
 // Stops following a candidate. If it's too short to be a sweep, its numbers stay strays for good.

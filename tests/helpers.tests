@@ -4,6 +4,11 @@ pub fn run(start: Int, stride: Int, size: Size) -> List<Int> {
   List.filled_by(size, index => start + index * stride)
 }
 
+// Repeats some numbers, each time `offset` further on.
+pub fn repeat(row: [Int], offset: Int, count: Size) -> List<Int> {
+  run(0, offset, count).flat_map(shift => row.map(number => number + shift))
+}
+
 // Takes one number from each stream in turn, until they've all run out.
 pub fn interleave(streams: [List<Int>]) -> List<Int> {
   longest = streams.map(stream => stream.size).max() else 0

@@ -1,0 +1,59 @@
+import strides { Options, Outcome, Pattern, Rows }
+import ./helpers { interleave, noise, patterns_in, repeat, run, tracker_after }
+
+test "equal runs at a steady offset are one block" {
+  width = each(3, 4, 5, 40)
+  offset = each(1000, -1000, 0)
+  numbers = repeat(run(64, 8, width), offset, 7)
+  expect patterns_in(numbers)
+    == [Pattern { start: 64, stride: 8, size: 7 * width, nesting: [Rows { size: width, offset }] }]
+}
+
+test "a block is found among other sweeps and noise, and may end within a row" {
+  block = repeat(run(0, 1, 6), 100, 5)[..27]
+  patterns = patterns_in(interleave([copy block, noise(30), run(-5000, -3, 30)]))
+  expect patterns.map(pattern => pattern.expand()) == [copy block, run(-5000, -3, 30)]
+}
+
+test "a block predicts the jump to its next row" {
+  expect tracker_after(repeat(run(0, 1, 4), 100, 3)).predictions(5) == [300, 301, 302, 303, 400]
+}
+
+test "equal blocks at a steady offset nest again" {
+  numbers = repeat(repeat(run(0, 1, 4), 100, 5), 7000, 4)
+  nesting = [Rows { size: 4, offset: 100 }, Rows { size: 20, offset: 7000 }]
+  expect patterns_in(numbers) == [Pattern { start: 0, stride: 1, size: 80, nesting }]
+}
+
+test "one number can complete a row, a block and a block of blocks" {
+  numbers = repeat(repeat(run(0, 1, 3), 100, 3), 7000, 3)
+  var tracker = tracker_after(numbers[..26])
+  expect tracker.push(numbers[26]) == Outcome { candidate: 0, absorbed: [25, 21, 24, 9, 18] }
+  expect tracker.finish().map(sweep => sweep.expand()) == [numbers]
+}
+
+test "runs stay apart if they're too few, unequal or unevenly spaced" {
+  two = run(0, 1, 6) + run(100, 1, 6)
+  expect patterns_in(two).size == 2
+  expect patterns_in(two + each(run(201, 1, 6), run(200, 1, 5), run(200, 2, 6))).size == 3
+}
+
+test "runs that overlap in time aren't rows" {
+  numbers = run(0, 1, 5) + [100, 5] + run(101, 1, 5) + run(200, 1, 6)
+  expect patterns_in(numbers).map(pattern => pattern.start) == [0, 100, 200]
+}
+
+test "a block needs its confirmations too" {
+  options = Options { confirmations: 5 }
+  numbers = repeat(run(0, 1, 3), 100, 4)
+  expect tracker_after(numbers[..10], options).predictions().is_empty()
+  expect tracker_after(numbers[..11], options).predictions() == [302]
+}
+
+test "a block may span the Ints" {
+  most = Int.max_value()
+  numbers = run(-most - 1, 1, 3) + run(-2, 1, 3) + run(most - 3, 1, 3)
+  tracker = tracker_after(numbers)
+  expect tracker.open_sweeps().map(sweep => sweep.expand()) == [numbers]
+  expect tracker.predictions(3).is_empty()
+}
