@@ -170,16 +170,21 @@ fn Tracker.start_candidate(edit self) -> Start? {
   Start { second_position: second.position, finished }
 }
 
-// Of the candidates that may be replaced, finds the one that has waited longest.
+// Of the candidates that may be replaced, finds the one that has waited longest. Short ones go
+// first while they hold most of the places, or those that noise starts would push out a block's
+// first rows. They don't always go first, since old sweeps would then leave no room for narrow
+// rows.
 fn Tracker.find_replaceable(self) -> Size? {
-  var best: Size? = none
-  for index, each in @candidates {
-    if not each.may_be_replaced(@now, @options) { continue }
-    if best is some(rival) and @candidates[rival].wait(@now) >= each.wait(@now) { continue }
-    best = index
-  }
+  is_crowded = 2 * @candidates.count(each => not each.is_sweep(@options)) > @candidates.size
+  index = try @candidates.find_max_by(
+    each => (
+      each.may_be_replaced(@now, @options),
+      is_crowded and not each.is_sweep(@options),
+      each.wait(@now),
+    )
+  )
 
-  best
+  if @candidates[index].may_be_replaced(@now, @options) { index } else { none }
 }
 
 // Looks for two earlier rows that make a block with this one. It prefers the newest.

@@ -68,7 +68,10 @@ fn main() {
     measure("runs in random order: {count}", runs(edit rng, count, false))
   }
 
-  for length in [5, 50] { measure("scattered runs of {length}", bursts(edit rng, length)) }
+  for length in [5, 50] {
+    measure("scattered runs of {length}", bursts(edit rng, length))
+  }
+
   for range in [1000, 10_000, 1 << 40] {
     measure("noise below {range}", with_noise(edit rng, block(1), 1.0, range))
   }
