@@ -1,0 +1,168 @@
+// Compares the tracker with a slow model, which keeps every number and counts misses as they
+// happen.
+
+import random
+import strides { Options, Stats, Tracker }
+import ./streams { any_options, any_stream }
+
+data Seen { position: Int, number: Int }
+
+data Group {
+  members: List<Seen>,
+  // The size of a row at each level. A plain run has rows of 1.
+  row_sizes: List<Int> = [1],
+  confirmations: Int = 0,
+  misses: Int = 0,
+  waited: Int = 0,
+}
+
+fn Group.numbers(self) -> List<Int> { @members.map(seen => seen.number) }
+
+fn Group.last_position(self) -> Int { @members[@members.size - 1].position }
+
+// The next number is the one a row back, moved as far as the second row is from the first.
+fn Group.next(self) -> Int? {
+  row = @row_sizes[@row_sizes.size - 1]
+  Int.of(i128(@members[@members.size - row].number) + @members[row].number - @members[0].number)
+}
+
+fn are_rows(a: Group, b: Group, c: Group) -> Bool {
+  if a.members.size != b.members.size or b.members.size != c.members.size { return false }
+  offset = i128(b.members[0].number) - a.members[0].number
+  [(a, b), (b, c)].all(((above, below)) => {
+    above.row_sizes == below.row_sizes
+      and above.last_position() < below.members[0].position
+      and above.numbers().map(number => number + offset)
+        == below.numbers().map(number => i128(number))
+  })
+}
+
+data Model {
+  options: Options,
+  groups: List<Group> = [],
+  strays: List<Seen> = [],
+  finished: List<List<Int>> = [],
+  count: Int = 0,
+  hits: Int = 0,
+  wasted: Int = 0,
+}
+
+fn is_sweep(group: Group, options: Options) -> Bool {
+  group.members.size >= 3 + options.confirmations
+}
+
+fn predicts(group: Group, options: Options) -> Bool {
+  group.confirmations >= options.confirmations
+    and group.misses < options.max_misses
+    and group.next() is not none
+}
+
+fn Model.push(edit self, number: Int) {
+  seen = Seen { position: @count, number }
+  @count += 1
+  taker = @groups
+    .filter(group => group.next() == number)
+    .max_by(group => (predicts(group, @options), group.last_position()))
+
+  for edit group in @groups {
+    was_predicting = predicts(group, @options)
+    if taker == group {
+      if was_predicting { @hits += 1 }
+      group.members.push(seen)
+      (group.confirmations, group.misses, group.waited) = (group.confirmations + 1, 0, 0)
+      continue
+    }
+
+    group.waited += 1
+    if group.waited % @options.patience == 0 { group.misses += 1 }
+    if group.misses >= @options.max_misses { group.confirmations = 0 }
+    if was_predicting and not predicts(group, @options) { @wasted += 1 }
+  }
+
+  if taker is none and not @start(seen) { @strays.push(seen) }
+  if @strays.size > @options.recent_strays { _ = @strays.remove(0) }
+  while @join(seen.position) {}
+}
+
+fn Model.start(edit self, third: Seen) -> Bool {
+  var pair: (Seen, Seen)? = none
+  for index, second in @strays {
+    for first in @strays[..index] {
+      if i128(first.number) + third.number == 2 * i128(second.number) { pair = (first, second) }
+    }
+  }
+
+  (first, second) = pair else return false
+  if @groups.size == @options.max_candidates and not @make_room() { return false }
+  @strays.retain(stray => stray != first and stray != second)
+  @groups.push(Group { members: [first, second, third] })
+  true
+}
+
+fn Model.make_room(edit self) -> Bool {
+  idle = @groups.filter(group => group.misses > 0 and not predicts(group, @options))
+  short = idle.filter(group => not is_sweep(group, @options))
+  short_count = @groups.count(group => not is_sweep(group, @options))
+  choices = if short_count > @groups.size / 2 and not short.is_empty() { short } else { idle }
+  loser = choices.max_by(group => group.waited) else return false
+  if is_sweep(loser, @options) { @finished.push(loser.numbers()) }
+  @groups.retain(group => group != loser)
+  true
+}
+
+fn Model.join(edit self, position: Int) -> Bool {
+  c = @groups.first_where(group => group.last_position() == position) else return false
+  var pair: (Group, Group)? = none
+  for b in @groups {
+    for a in @groups {
+      if are_rows(a, b, c) { pair = (a, b) }
+    }
+  }
+
+  (a, b) = pair else return false
+
+  // The third row's next value isn't wasted, since no caller could have seen it.
+  @wasted += [a, b].count(group => predicts(group, @options))
+  @groups.retain(group => group != a and group != b and group != c)
+  @groups.push(Group {
+    members: a.members + b.members + c.members,
+    row_sizes: c.row_sizes + [c.members.size],
+    confirmations: c.members.size,
+  })
+
+  true
+}
+
+fn Model.predictions(self) -> Set<Int> {
+  Set.of(@groups.filter(group => predicts(group, @options)).filter_map(group => group.next()))
+}
+
+fn Model.open_sweeps(self) -> List<List<Int>> {
+  @groups
+    .filter(group => is_sweep(group, @options))
+    .sorted_by(group => group.members[0].position)
+    .map(group => group.numbers())
+}
+
+fn Model.stats(self) -> Stats {
+  in_sweeps = (@finished + @open_sweeps()).sum(sweep => sweep.size)
+  Stats { numbers: @count, in_sweeps, strays: @count - in_sweeps, hits: @hits, wasted: @wasted }
+}
+
+test "the tracker agrees with the model after every number" (seed: u64) {
+  var rng = random.new(seed)
+  options = any_options(edit rng)
+  var tracker = Tracker(options), model = Model { options }, finished = List<List<Int>>()
+  for number in any_stream(edit rng) {
+    if tracker.push(number).finished is some(sweep) { finished.push(sweep.expand()) }
+    model.push(number)
+    expect finished == model.finished
+    expect tracker.open_sweeps().map(sweep => sweep.expand()) == model.open_sweeps()
+    expect Set.of(tracker.predictions()) == model.predictions()
+    expect tracker.stats() == model.stats()
+  }
+
+  expect tracker.finish().map(sweep => sweep.expand()) == model.open_sweeps()
+  expect tracker.stats().wasted
+    == model.wasted + model.groups.count(group => predicts(group, options))
+}

@@ -1,0 +1,47 @@
+// Checks the package's rules from outside, using only what a caller can see.
+
+import random
+import strides { Tracker, untangle }
+import ./streams { any_options, any_stream }
+
+test "each sweep expands to the numbers assigned to it, and the rest are the strays" (seed: u64) {
+  var rng = random.new(seed)
+  options = any_options(edit rng)
+  numbers = any_stream(edit rng)
+  report = untangle(numbers, options)
+
+  var assigned = report.sweeps.map(_ => List<Int>()), strays = 0
+  for position, number in numbers {
+    if report.assignments[position] is some(index) {
+      assigned[index].push(number)
+    } else {
+      strays += 1
+    }
+  }
+
+  expect report.sweeps.map(sweep => sweep.expand()) == assigned
+  expect report.stats.numbers == numbers.size and report.stats.strays == strays
+  expect report.stats.in_sweeps == numbers.size - strays
+  for index, sweep in report.sweeps {
+    expect report.assignments.find(index) == sweep.first_position
+    expect report.assignments.find_last_where(each => each == index) == sweep.last_position
+  }
+}
+
+test "any integers at all are accounted for" (numbers: List<Int>, seed: u64) {
+  var rng = random.new(seed)
+  report = untangle(numbers, any_options(edit rng))
+  expect report.sweeps.sum(sweep => sweep.expand().size) + report.stats.strays == numbers.size
+}
+
+test "the hits are the numbers that were among the predictions" (seed: u64) {
+  var rng = random.new(seed)
+  var tracker = Tracker(any_options(edit rng)), hits = 0
+  for number in any_stream(edit rng) {
+    was_predicted = tracker.predictions().has(number)
+    expect tracker.push(number).is_hit == was_predicted
+    hits += Int(was_predicted)
+    expect tracker.stats().hits == hits
+    if tracker.stats().hit_rate() is some(rate) { expect 0.0 <= rate <= 1.0 }
+  }
+}
