@@ -1,5 +1,7 @@
 // Finds evenly spaced numbers among the strays, which is how a progression starts.
 
+const bucket_bits = 12
+
 // A number of the stream, and how many numbers came before it.
 pub data Entry { position: Size, number: Int }
 
@@ -18,7 +20,16 @@ pub data Line { first: Size, second: Size, stride: Int }
 // Looks for two strays that are evenly spaced with a number that came after them. It prefers the
 // newest second one, and then the newest first one.
 pub fn find_line(strays: [Entry], number: Int) -> Line? {
+  // Most random numbers line up with nothing. Marking the strays in a table rules out most of the
+  // second ones at one look each, where trying every pair would take ten times as long.
+  var marked = [false; 1 << bucket_bits]
+  for stray in strays { marked[bucket(stray.number)] = true }
+
   for second in reverse 0..strays.size {
+    // If this wraps, no first number exists, and the exact test below finds none.
+    wanted = strays[second].number *% 2 -% number
+    if not marked[bucket(wanted)] { continue }
+
     for first in reverse 0..second {
       if steady_step(strays[first].number, strays[second].number, number) is some(stride) {
         return Line { first, second, stride }
@@ -27,4 +38,9 @@ pub fn find_line(strays: [Entry], number: Int) -> Line? {
   }
 
   none
+}
+
+// A multiplicative hash, which spreads out aligned numbers such as file offsets.
+fn bucket(number: Int) -> Int {
+  Int((u64.wrap(number) *% 0x9e37_79b9_7f4a_7c15) >> (64 - bucket_bits))
 }

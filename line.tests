@@ -25,3 +25,23 @@ test "a line has to be in the order that its numbers came" {
 test "the newest line wins" {
   expect find_line(entries([0, 2, 2, 3, 4]), 4) == Line { first: 2, second: 3, stride: 1 }
 }
+
+fn plain_find_line(strays: [Entry], number: Int) -> Line? {
+  var found: Line? = none
+  for second, middle in strays {
+    for first, start in strays[..second] {
+      if i128(start.number) + number == 2 * i128(middle.number) {
+        found = Line { first, second, stride: middle.number - start.number }
+      }
+    }
+  }
+
+  found
+}
+
+test "the search agrees with trying every pair" (numbers: List<i8>, last: i8) {
+  // The largest scale reaches both ends of Int's range.
+  scale = each(1, 4096, 1 << 56)
+  strays = entries(numbers.map(number => number * scale))
+  expect find_line(strays, last * scale) == plain_find_line(strays, last * scale)
+}
