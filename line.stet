@@ -15,7 +15,7 @@ pub fn steady_step(first: Int, second: Int, third: Int) -> Int? {
 }
 
 // Two strays, by their indexes, that a new number continues.
-pub data Line { first: Size, second: Size, stride: Int }
+pub data Line { first: Size, second: Size }
 
 // Looks for two strays that are evenly spaced with a number that came after them. It prefers the
 // newest second one, and then the newest first one.
@@ -31,8 +31,8 @@ pub fn find_line(strays: [Entry], number: Int) -> Line? {
     if not marked[bucket(wanted)] { continue }
 
     for first in reverse 0..second {
-      if steady_step(strays[first].number, strays[second].number, number) is some(stride) {
-        return Line { first, second, stride }
+      if steady_step(strays[first].number, strays[second].number, number) is not none {
+        return Line { first, second }
       }
     }
   }

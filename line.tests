@@ -13,7 +13,7 @@ test steady_step {
 }
 
 test "a line is found among other strays" {
-  expect find_line(entries([10, 99, 13, -5]), 16) == Line { first: 0, second: 2, stride: 3 }
+  expect find_line(entries([10, 99, 13, -5]), 16) == Line { first: 0, second: 2 }
 }
 
 test "a line has to be in the order that its numbers came" {
@@ -23,16 +23,14 @@ test "a line has to be in the order that its numbers came" {
 }
 
 test "the newest line wins" {
-  expect find_line(entries([0, 2, 2, 3, 4]), 4) == Line { first: 2, second: 3, stride: 1 }
+  expect find_line(entries([0, 2, 2, 3, 4]), 4) == Line { first: 2, second: 3 }
 }
 
 fn plain_find_line(strays: [Entry], number: Int) -> Line? {
   var found: Line? = none
   for second, middle in strays {
     for first, start in strays[..second] {
-      if i128(start.number) + number == 2 * i128(middle.number) {
-        found = Line { first, second, stride: middle.number - start.number }
-      }
+      if i128(start.number) + number == 2 * i128(middle.number) { found = Line { first, second } }
     }
   }
 

@@ -1,7 +1,7 @@
 // Assigns each number of a stream to one of a few candidates, or leaves it as a stray.
 
 import ./candidate { Candidate }
-import ./line { Entry, find_line }
+import ./line { Entry, Line, find_line }
 import ./options { Options }
 import ./stats { Stats }
 import ./sweep { Sweep }
@@ -33,8 +33,6 @@ pub type Tracker {
   hit_count: Size = 0,
 }
 
-data Start { second_position: Size, finished: Sweep? }
-
 // A block, and the indexes of the candidates that are its first two rows.
 data Block { sweep: Sweep, first: Size, second: Size }
 
@@ -42,33 +40,22 @@ pub fn Tracker.new(options: Options = Options {}) -> Tracker { Tracker { options
 
 // Passes in the stream's next number.
 pub fn Tracker.push(edit self, number: Int) -> Outcome {
-  var outcome = Outcome {}
-  var index = if @find_expecting(number) is some(expecting) {
-    outcome.is_hit = @extend(expecting, number)
-    expecting
-  } else {
-    @add_stray(number)
-    start = @start_candidate() else {
-      if @strays.size > @options.recent_strays { @drop_oldest_stray() }
-      return outcome
+  if @find_expecting(number) is some(index) {
+    is_hit = @extend(index, number)
+    return @settle(index, Outcome { is_hit })
+  }
+
+  if find_line(@strays, number) is some(line) {
+    finished = @make_room()
+    if @candidates.size < @options.max_candidates {
+      absorbed: List<Size> = [@strays[line.second].position]
+      @start(line, number)
+      return @settle(@candidates.size - 1, Outcome { absorbed, finished })
     }
-
-    outcome.absorbed.push(start.second_position)
-    outcome.finished = start.finished
-    @candidates.size - 1
   }
 
-  // The number may complete a third row, and that block may be the third of its own kind.
-  while @find_block(index) is some(block) {
-    outcome.absorbed.extend([@candidates[block.second].id(), @candidates[index].id()])
-    @join_rows(block, index)
-    index = @candidates.size - 1
-  }
-
-  taker = @candidates[index]
-  if taker.is_predicting(@now, @options) { @prediction_count += 1 }
-  outcome.candidate = taker.id()
-  outcome
+  @add_stray(number)
+  Outcome {}
 }
 
 // Returns the values that are worth preparing for: the next `ahead` of each sweep that predicts.
@@ -142,49 +129,57 @@ fn Tracker.extend(edit self, index: Size, number: Int) -> Bool {
   is_hit
 }
 
+// Starts a candidate from two strays, and the new number that continues them.
+fn Tracker.start(edit self, line: Line, number: Int) {
+  second = @strays.remove(line.second)
+  first = @strays.remove(line.first)
+  @candidates.push(Candidate(Sweep.start(first, second, Entry { position: @now, number }), 0))
+  @now += 1
+}
+
 fn Tracker.add_stray(edit self, number: Int) {
+  if @strays.size == @options.recent_strays {
+    _ = @strays.remove(0)
+    @dropped_count += 1
+  }
+
   @strays.push(Entry { position: @now, number })
   @now += 1
 }
 
-fn Tracker.drop_oldest_stray(edit self) {
-  _ = @strays.remove(0)
-  @dropped_count += 1
-}
-
-// Starts a candidate that ends with the newest stray, if two others line up with it and there's
-// room.
-fn Tracker.start_candidate(edit self) -> Start? {
-  newest = @strays.size - 1
-  line = try find_line(@strays[..newest], @strays[newest].number)
-  finished = if @candidates.size < @options.max_candidates {
-    none
-  } else {
-    @close(try @find_replaceable())
+// Completes the outcome for a candidate that has just taken a number. The number may have ended a
+// block's third row, and that block may be the third of its own kind.
+fn Tracker.settle(edit self, taker: Size, take outcome: Outcome) -> Outcome {
+  var index = taker
+  while @find_block(index) is some(block) {
+    outcome.absorbed.extend([@candidates[block.second].id(), @candidates[index].id()])
+    @join_rows(block, index)
+    index = @candidates.size - 1
   }
 
-  third = @strays.remove(newest)
-  second = @strays.remove(line.second)
-  first = @strays.remove(line.first)
-  @candidates.push(Candidate(Sweep.start(first, second, third), 0))
-  Start { second_position: second.position, finished }
+  if @candidates[index].is_predicting(@now, @options) { @prediction_count += 1 }
+  outcome.candidate = @candidates[index].id()
+  outcome
 }
 
-// Of the candidates that may be replaced, finds the one that has waited longest. Short ones go
+// If every place is taken, frees one if it can. Returns the sweep that this finished, if any.
+//
+// Of the candidates that may be replaced, it picks the one that has waited longest. Short ones go
 // first while they hold most of the places, or those that noise starts would push out a block's
 // first rows. They don't always go first, since old sweeps would then leave no room for narrow
 // rows.
-fn Tracker.find_replaceable(self) -> Size? {
-  is_crowded = 2 * @candidates.count(each => not each.is_sweep(@options)) > @candidates.size
-  index = try @candidates.find_max_by(
-    each => (
-      each.may_be_replaced(@now, @options),
-      is_crowded and not each.is_sweep(@options),
-      each.wait(@now),
-    )
-  )
+fn Tracker.make_room(edit self) -> Sweep? {
+  if @candidates.size < @options.max_candidates { return none }
 
-  if @candidates[index].may_be_replaced(@now, @options) { index } else { none }
+  // The number that needs the room has gone by too.
+  now = @now + 1
+  is_crowded = 2 * @candidates.count(each => not each.is_sweep(@options)) > @candidates.size
+  index = try @candidates.find_max_by(each => {
+    goes_first = is_crowded and not each.is_sweep(@options)
+    (each.may_be_replaced(now, @options), goes_first, each.wait(now))
+  })
+
+  if @candidates[index].may_be_replaced(now, @options) { @close(index) } else { none }
 }
 
 // Looks for two earlier rows that make a block with this one. It prefers the newest.
