@@ -14,6 +14,7 @@ pub type Candidate {
   // The expected numbers that have come since it started, or last stopped.
   pub readonly confirmations: Size,
 }
+  claim if @expected is some(number) { number == @sweep.pattern.exact_at(@sweep.pattern.size) }
 
 pub fn Candidate.new(take sweep: Sweep, confirmations: Size) -> Candidate {
   expected = sweep.pattern.at(sweep.pattern.size)
@@ -22,6 +23,9 @@ pub fn Candidate.new(take sweep: Sweep, confirmations: Size) -> Candidate {
 
 // Takes the number that was expected.
 pub fn Candidate.confirm(edit self, entry: Entry, options: Options) {
+  proved require entry.position > @sweep.last_position and @expected == entry.number
+  claim @sweep.members == old @sweep.members + [entry]
+
   @confirmations = if @has_stopped(entry.position, options) { 1 } else { @confirmations + 1 }
   @sweep.add(entry)
   @expected = @sweep.pattern.at(@sweep.pattern.size)

@@ -5,6 +5,12 @@ const bucket_bits = 12
 // A number of the stream, and how many numbers came before it.
 pub data Entry { position: Size, number: Int }
 
+pub spec fn in_stream_order(entries: [Entry]) -> Bool {
+  every later in 0..entries.size {
+    every earlier in 0..later { entries[earlier].position < entries[later].position }
+  }
+}
+
 // Returns the step from each number to the next, if the three are evenly spaced.
 pub fn steady_step(first: Int, second: Int, third: Int) -> Int? {
   claim (result is not none) == (second - first == third - second)
@@ -17,9 +23,16 @@ pub fn steady_step(first: Int, second: Int, third: Int) -> Int? {
 // Two strays, by their indexes, that a new number continues.
 pub data Line { first: Size, second: Size }
 
+pub spec fn Line.leads_to(self, strays: [Entry], number: Int) -> Bool {
+  @first < @second < strays.size
+    and strays[@second].number - strays[@first].number == number - strays[@second].number
+}
+
 // Looks for two strays that are evenly spaced with a number that came after them. It prefers the
 // newest second one, and then the newest first one.
 pub fn find_line(strays: [Entry], number: Int) -> Line? {
+  claim if result is some(line) { line.leads_to(strays, number) }
+
   // Most random numbers line up with nothing. Marking the strays in a table rules out most of the
   // second ones at one look each, where trying every pair would take ten times as long.
   var marked = [false; 1 << bucket_bits]

@@ -1,7 +1,7 @@
 // Assigns each number of a stream to one of a few candidates, or leaves it as a stray.
 
 import ./candidate { Candidate }
-import ./line { Entry, Line, find_line }
+import ./line { Entry, Line, find_line, in_stream_order }
 import ./options { Options }
 import ./stats { Stats }
 import ./sweep { Sweep }
@@ -32,9 +32,20 @@ pub type Tracker {
   prediction_count: Size = 0,
   hit_count: Size = 0,
 }
+  claim in_stream_order(@strays) and every stray in @strays { stray.position < @now }
+  claim every each in @candidates { each.sweep.last_position < @now }
 
-// A block, and the indexes of the candidates that are its first two rows.
-data Block { sweep: Sweep, first: Size, second: Size }
+// A block, and the indexes of the candidates that are its rows.
+data Block { sweep: Sweep, first: Size, second: Size, third: Size }
+
+spec fn Block.is_among(self, candidates: [Candidate]) -> Bool {
+  max(@first, max(@second, @third)) < candidates.size
+    and @sweep.is_made_of(
+      candidates[@first].sweep,
+      candidates[@second].sweep,
+      candidates[@third].sweep,
+    )
+}
 
 pub fn Tracker.new(options: Options = Options {}) -> Tracker { Tracker { options } }
 
@@ -105,6 +116,10 @@ pub fn Tracker.stats(self) -> Stats {
 }
 
 fn Tracker.find_expecting(self, number: Int) -> Size? {
+  claim if result is some(index) {
+    index < @candidates.size and @candidates[index].expected == number
+  }
+
   var best: Size? = none
   for index, each in @candidates {
     if each.expected != number { continue }
@@ -121,6 +136,8 @@ fn Tracker.find_expecting(self, number: Int) -> Size? {
 
 // Gives a candidate the number that it expects, and returns whether that was a hit.
 fn Tracker.extend(edit self, index: Size, number: Int) -> Bool {
+  proved require index < @candidates.size and @candidates[index].expected == number
+
   edit chosen = @candidates[index]
   is_hit = chosen.is_predicting(@now, @options)
   chosen.confirm(Entry { position: @now, number }, @options)
@@ -131,6 +148,8 @@ fn Tracker.extend(edit self, index: Size, number: Int) -> Bool {
 
 // Starts a candidate from two strays, and the new number that continues them.
 fn Tracker.start(edit self, line: Line, number: Int) {
+  proved require line.leads_to(@strays, number)
+
   second = @strays.remove(line.second)
   first = @strays.remove(line.first)
   @candidates.push(Candidate(Sweep.start(first, second, Entry { position: @now, number }), 0))
@@ -153,7 +172,7 @@ fn Tracker.settle(edit self, taker: Size, take outcome: Outcome) -> Outcome {
   var index = taker
   while @find_block(index) is some(block) {
     outcome.absorbed.extend([@candidates[block.second].id(), @candidates[index].id()])
-    @join_rows(block, index)
+    @join_rows(block)
     index = @candidates.size - 1
   }
 
@@ -184,12 +203,15 @@ fn Tracker.make_room(edit self) -> Sweep? {
 
 // Looks for two earlier rows that make a block with this one. It prefers the newest.
 fn Tracker.find_block(self, third: Size) -> Block? {
+  require third < @candidates.size
+  claim if result is some(block) { block.third == third and block.is_among(@candidates) }
+
   last_row = @candidates[third].sweep
   for second, middle in reverse @candidates {
     if not last_row.repeats(middle.sweep) { continue }
     for first, top in reverse @candidates {
       if Sweep.of_rows(top.sweep, middle.sweep, last_row) is some(sweep) {
-        return Block { sweep, first, second }
+        return Block { sweep, first, second, third }
       }
     }
   }
@@ -198,13 +220,16 @@ fn Tracker.find_block(self, third: Size) -> Block? {
 }
 
 // Replaces three rows with their block, which becomes the newest candidate.
-fn Tracker.join_rows(edit self, block: Block, third: Size) {
-  // The first two rows set the pattern, so each number of the third confirmed it.
-  joined = Candidate(block.sweep, @candidates[third].size())
-  for index in [block.first, block.second, third].sorted().reversed() {
-    _ = @candidates.remove(index)
-  }
+fn Tracker.join_rows(edit self, block: Block) {
+  proved require block.is_among(@candidates)
 
+  // The first two rows set the pattern, so each number of the third confirmed it.
+  joined = Candidate(block.sweep, @candidates[block.third].size())
+  var indexes = [block.first, block.second, block.third]
+  indexes.sort()
+  _ = @candidates.remove(indexes[2])
+  _ = @candidates.remove(indexes[1])
+  _ = @candidates.remove(indexes[0])
   @candidates.push(joined)
 }
 
