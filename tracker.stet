@@ -31,9 +31,34 @@ pub type Tracker {
   // How many next values have been predicted, and how many of those came in time.
   prediction_count: Size = 0,
   hit_count: Size = 0,
+  // Only proofs keep these: every number so far, and the sweeps and strays that were let go of.
+  stream: ProofOnly<List<Int>> = proof_only([]),
+  finished: ProofOnly<List<Sweep>> = proof_only([]),
+  dropped: ProofOnly<List<Entry>> = proof_only([]),
 }
+  // Each number of the stream is in exactly one place, and nothing else is in any.
+  claim every entry: Entry {
+    @candidates.sum(each => each.sweep.members.count_of(entry))
+        + @finished.sum(sweep => sweep.members.count_of(entry))
+        + @strays.count_of(entry)
+        + @dropped.count_of(entry)
+      == Int(entry.position < @stream.size and @stream[entry.position] == entry.number)
+  }
+  // The counts agree with that.
+  claim @now == @stream.size
+  claim @finished_count == @finished.sum(sweep => sweep.pattern.size)
+  claim @dropped_count == @dropped.size
+  claim @now
+    == @candidates.sum(each => each.size()) + @finished_count + @strays.size + @dropped_count
+  // Memory doesn't grow with the stream.
+  claim @candidates.size <= @options.max_candidates and @strays.size <= @options.recent_strays
   claim in_stream_order(@strays) and every stray in @strays { stray.position < @now }
   claim every each in @candidates { each.sweep.last_position < @now }
+
+// Whether this is the only sweep that has been finished since an earlier state.
+spec fn Tracker.has_finished(self, earlier: Tracker, sweep: Sweep?) -> Bool {
+  identical(@finished, if sweep is some(one) { earlier.finished + [one] } else { earlier.finished })
+}
 
 // A block, and the indexes of the candidates that are its rows.
 data Block { sweep: Sweep, first: Size, second: Size, third: Size }
@@ -51,6 +76,11 @@ pub fn Tracker.new(options: Options = Options {}) -> Tracker { Tracker { options
 
 // Passes in the stream's next number.
 pub fn Tracker.push(edit self, number: Int) -> Outcome {
+  claim @stream == old @stream + [number]
+
+  // The caller gets each sweep that's finished.
+  claim @has_finished(old self, result.finished)
+
   if @find_expecting(number) is some(index) {
     is_hit = @extend(index, number)
     return @settle(index, Outcome { is_hit })
@@ -85,12 +115,18 @@ pub fn Tracker.predictions(self, ahead: Size = 1) -> List<Int> {
 // Ends the stream, and returns the sweeps that were still open, in the order that they began. The
 // tracker can then take another stream, whose positions and counts carry on from this one's.
 pub fn Tracker.finish(edit self) -> List<Sweep> {
+  claim @stream == old @stream and @candidates.is_empty() and @strays.is_empty()
+  claim is_permutation(@finished, old @finished + result)
+
   var sweeps = List<Sweep>()
   while not @candidates.is_empty() {
+    invariant @stream == old @stream and identical(@finished, old @finished + sweeps)
+
     if @close(@candidates.size - 1) is some(sweep) { sweeps.push(sweep) }
   }
 
   @dropped_count += @strays.size
+  @dropped = proof_only(@dropped + @strays)
   @strays.clear()
   sweeps.sort_by(sweep => sweep.first_position)
   sweeps
@@ -105,11 +141,15 @@ pub fn Tracker.open_sweeps(self) -> List<Sweep> {
 }
 
 pub fn Tracker.stats(self) -> Stats {
-  var in_sweeps = Int(@finished_count), strays = @dropped_count + @strays.size
-  for each in @candidates {
-    if each.is_sweep(@options) { in_sweeps += each.size() } else { strays += each.size() }
-  }
+  claim result.numbers == @stream.size and result.in_sweeps + result.strays == result.numbers
+  claim result.in_sweeps
+    == @finished.sum(sweep => sweep.pattern.size)
+      + @candidates.sum(each => if each.is_sweep(@options) { each.size() } else { 0 })
 
+  open = @candidates.sum(each => if each.is_sweep(@options) { each.size() } else { 0 })
+  unconfirmed = @candidates.sum(each => if each.is_sweep(@options) { 0 } else { each.size() })
+  in_sweeps = @finished_count + open
+  strays = @dropped_count + @strays.size + unconfirmed
   pending = @candidates.count(each => each.is_predicting(@now, @options))
   wasted = @prediction_count - @hit_count - pending
   Stats { numbers: @now, in_sweeps, strays, hits: @hit_count, wasted }
@@ -142,28 +182,32 @@ fn Tracker.extend(edit self, index: Size, number: Int) -> Bool {
   is_hit = chosen.is_predicting(@now, @options)
   chosen.confirm(Entry { position: @now, number }, @options)
   @now += 1
+  @stream = proof_only(@stream + [number])
   if is_hit { @hit_count += 1 }
   is_hit
 }
 
 // Starts a candidate from two strays, and the new number that continues them.
 fn Tracker.start(edit self, line: Line, number: Int) {
-  proved require line.leads_to(@strays, number)
+  proved require line.leads_to(@strays, number) and @candidates.size < @options.max_candidates
 
   second = @strays.remove(line.second)
   first = @strays.remove(line.first)
   @candidates.push(Candidate(Sweep.start(first, second, Entry { position: @now, number }), 0))
   @now += 1
+  @stream = proof_only(@stream + [number])
 }
 
 fn Tracker.add_stray(edit self, number: Int) {
   if @strays.size == @options.recent_strays {
+    @dropped = proof_only(@dropped + [@strays[0]])
     _ = @strays.remove(0)
     @dropped_count += 1
   }
 
   @strays.push(Entry { position: @now, number })
   @now += 1
+  @stream = proof_only(@stream + [number])
 }
 
 // Completes the outcome for a candidate that has just taken a number. The number may have ended a
@@ -238,9 +282,11 @@ fn Tracker.close(edit self, index: Size) -> Sweep? {
   closed = @candidates.remove(index)
   if not closed.is_sweep(@options) {
     @dropped_count += closed.size()
+    @dropped = proof_only(@dropped + closed.sweep.members)
     return none
   }
 
   @finished_count += closed.size()
+  @finished = proof_only(@finished + [closed.sweep])
   closed.sweep
 }
