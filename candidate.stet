@@ -14,9 +14,13 @@ pub type Candidate {
   // The expected numbers that have come since it started, or last stopped.
   pub readonly confirmations: Size,
 }
-  claim if @expected is some(number) { number == @sweep.pattern.exact_at(@sweep.pattern.size) }
+  claim @expected == Int.of(@sweep.pattern.exact_at(@sweep.pattern.size))
+  // Each confirmation is a real number of the stream, beyond the three that it started with.
+  claim @confirmations <= @sweep.members.size - starting_size
 
 pub fn Candidate.new(take sweep: Sweep, confirmations: Size) -> Candidate {
+  proved require confirmations <= sweep.members.size - starting_size
+
   expected = sweep.pattern.at(sweep.pattern.size)
   Candidate { sweep, expected, confirmations }
 }
@@ -25,6 +29,15 @@ pub fn Candidate.new(take sweep: Sweep, confirmations: Size) -> Candidate {
 pub fn Candidate.confirm(edit self, entry: Entry, options: Options) {
   proved require entry.position > @sweep.last_position and @expected == entry.number
   claim @sweep.members == old @sweep.members + [entry]
+
+  // What confirmed it before it stopped no longer counts.
+  claim @confirmations
+    == 1
+      + if (old self).misses(entry.position, options) < options.max_misses {
+        old @confirmations
+      } else {
+        0
+      }
 
   @confirmations = if @has_stopped(entry.position, options) { 1 } else { @confirmations + 1 }
   @sweep.add(entry)
@@ -43,12 +56,20 @@ pub fn Candidate.is_sweep(self, options: Options) -> Bool {
 // How many numbers have gone by since its last one.
 pub fn Candidate.wait(self, now: Size) -> Int { now - @sweep.last_position - 1 }
 
+spec fn Candidate.misses(self, now: Int, options: Options) -> Int {
+  (now - 1 - @sweep.last_position) / options.patience
+}
+
 // Whether it has missed too many times in a row.
 pub fn Candidate.has_stopped(self, now: Size, options: Options) -> Bool {
   @wait(now) >= i128(options.patience) * options.max_misses
 }
 
 pub fn Candidate.is_predicting(self, now: Size, options: Options) -> Bool {
+  // It never predicts from too few numbers, or after too many misses.
+  claim if result { @sweep.members.size >= 3 + options.confirmations }
+  claim if result { @misses(now, options) < options.max_misses }
+
   @confirmations >= options.confirmations
     and not @has_stopped(now, options)
     and @expected is not none

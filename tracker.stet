@@ -60,6 +60,22 @@ spec fn Tracker.has_finished(self, earlier: Tracker, sweep: Sweep?) -> Bool {
   identical(@finished, if sweep is some(one) { earlier.finished + [one] } else { earlier.finished })
 }
 
+// Whether a number is the next one of a sweep that predicts.
+spec fn Tracker.predicts_next(self, number: Int) -> Bool {
+  any each in @candidates {
+    each.is_predicting(@now, @options) and each.expected == number
+  }
+}
+
+// Whether a number is one of the next `ahead` of a sweep that predicts.
+spec fn Tracker.predicts_within(self, number: Int, ahead: Int) -> Bool {
+  any each in @candidates {
+    each.is_predicting(@now, @options) and any index in each.size()..each.size() + ahead {
+      number == each.sweep.pattern.exact_at(index)
+    }
+  }
+}
+
 // A block, and the indexes of the candidates that are its rows.
 data Block { sweep: Sweep, first: Size, second: Size, third: Size }
 
@@ -80,6 +96,10 @@ pub fn Tracker.push(edit self, number: Int) -> Outcome {
 
   // The caller gets each sweep that's finished.
   claim @has_finished(old self, result.finished)
+
+  // The hits are just the numbers that were predicted.
+  claim result.is_hit == (old self).predicts_next(number)
+  claim @hit_count == old @hit_count + Int(result.is_hit)
 
   if @find_expecting(number) is some(index) {
     is_hit = @extend(index, number)
@@ -102,9 +122,30 @@ pub fn Tracker.push(edit self, number: Int) -> Outcome {
 // Returns the values that are worth preparing for: the next `ahead` of each sweep that predicts.
 // All the nearest ones come first, and none is listed twice.
 pub fn Tracker.predictions(self, ahead: Size = 1) -> List<Int> {
+  claim every number in result { @predicts_within(number, ahead) }
+  claim every number: Int {
+    if ahead >= 1 and @predicts_next(number) { result.has(number) }
+  }
+
   var numbers = Set<Int>()
   for step in 0..ahead {
-    for each in @candidates {
+    invariant every number in numbers { @predicts_within(number, ahead) }
+    invariant every number: Int {
+      if step >= 1 and @predicts_next(number) { numbers.has(number) }
+    }
+
+    for index, each in @candidates {
+      invariant every number in numbers { @predicts_within(number, ahead) }
+      invariant every number: Int {
+        if step >= 1 and @predicts_next(number) { numbers.has(number) }
+      }
+
+      invariant every done in @candidates[..index] {
+        if step == 0 and done.is_predicting(@now, @options) and done.expected is some(number) {
+          numbers.has(number)
+        }
+      }
+
       if each.prediction(step, @now, @options) is some(number) { numbers.add(number) }
     }
   }
@@ -142,6 +183,7 @@ pub fn Tracker.open_sweeps(self) -> List<Sweep> {
 
 pub fn Tracker.stats(self) -> Stats {
   claim result.numbers == @stream.size and result.in_sweeps + result.strays == result.numbers
+  claim result.hits == @hit_count
   claim result.in_sweeps
     == @finished.sum(sweep => sweep.pattern.size)
       + @candidates.sum(each => if each.is_sweep(@options) { each.size() } else { 0 })
@@ -158,6 +200,11 @@ pub fn Tracker.stats(self) -> Stats {
 fn Tracker.find_expecting(self, number: Int) -> Size? {
   claim if result is some(index) {
     index < @candidates.size and @candidates[index].expected == number
+  }
+
+  // A number that was predicted goes to a sweep that predicted it.
+  claim if @predicts_next(number) {
+    result is some(index) and @candidates[index].is_predicting(@now, @options)
   }
 
   var best: Size? = none
