@@ -31,13 +31,8 @@ pub fn Candidate.confirm(edit self, entry: Entry, options: Options) {
   claim @sweep.members == old @sweep.members + [entry]
 
   // What confirmed it before it stopped no longer counts.
-  claim @confirmations
-    == 1
-      + if (old self).misses(entry.position, options) < options.max_misses {
-        old @confirmations
-      } else {
-        0
-      }
+  spec had_stopped = (old self).misses(entry.position, options) >= options.max_misses
+  claim @confirmations == if had_stopped { 1 } else { old @confirmations + 1 }
 
   @confirmations = if @has_stopped(entry.position, options) { 1 } else { @confirmations + 1 }
   @sweep.add(entry)

@@ -23,6 +23,7 @@ pub spec fn Pattern.exact_at(self, index: Int) -> Int {
 // Returns the number at an index. Past the end, that's the number which would come if the pattern
 // went on. It's none if the number doesn't fit in an Int.
 pub fn Pattern.at(self, index: Size) -> Int? {
+  claim never panics
   claim match result {
     some(number) => number == @exact_at(index)
     none => not (Int.min_value() <= @exact_at(index) <= Int.max_value())
@@ -32,6 +33,7 @@ pub fn Pattern.at(self, index: Size) -> Int? {
   var number = i128(@start), rest = Int(index)
   for level, rows in reverse @nesting {
     invariant 0 <= rest <= index
+    invariant -(index - rest) * (1 << 63) <= number - @start <= (index - rest) * (1 << 63)
     invariant number + distance(@stride, @nesting[..level], rest) == @exact_at(index)
 
     number += i128(rest / rows.size) * rows.offset

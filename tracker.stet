@@ -52,6 +52,7 @@ pub type Tracker {
     == @candidates.sum(each => each.size()) + @finished_count + @strays.size + @dropped_count
   // Memory doesn't grow with the stream.
   claim @candidates.size <= @options.max_candidates and @strays.size <= @options.recent_strays
+  // What's held came before the next number, so adding that keeps a sweep in order.
   claim in_stream_order(@strays) and every stray in @strays { stray.position < @now }
   claim every each in @candidates { each.sweep.last_position < @now }
 
@@ -158,10 +159,14 @@ pub fn Tracker.predictions(self, ahead: Size = 1) -> List<Int> {
 pub fn Tracker.finish(edit self) -> List<Sweep> {
   claim @stream == old @stream and @candidates.is_empty() and @strays.is_empty()
   claim is_permutation(@finished, old @finished + result)
+  claim result.size == (old @candidates).count(each => each.is_sweep(@options))
 
   var sweeps = List<Sweep>()
   while not @candidates.is_empty() {
     invariant @stream == old @stream and identical(@finished, old @finished + sweeps)
+    invariant @options == old @options
+    invariant sweeps.size + @candidates.count(each => each.is_sweep(@options))
+      == (old @candidates).count(each => each.is_sweep(@options))
 
     if @close(@candidates.size - 1) is some(sweep) { sweeps.push(sweep) }
   }
@@ -326,6 +331,9 @@ fn Tracker.join_rows(edit self, block: Block) {
 
 // Stops following a candidate. If it's too short to be a sweep, its numbers stay strays for good.
 fn Tracker.close(edit self, index: Size) -> Sweep? {
+  // A sweep is never written off as strays.
+  claim (result is not none) == (old @candidates)[index].is_sweep(@options)
+
   closed = @candidates.remove(index)
   if not closed.is_sweep(@options) {
     @dropped_count += closed.size()
