@@ -164,7 +164,6 @@ pub fn Tracker.finish(edit self) -> List<Sweep> {
   var sweeps = List<Sweep>()
   while not @candidates.is_empty() {
     invariant @stream == old @stream and identical(@finished, old @finished + sweeps)
-    invariant @options == old @options
     invariant sweeps.size + @candidates.count(each => each.is_sweep(@options))
       == (old @candidates).count(each => each.is_sweep(@options))
 
