@@ -61,9 +61,12 @@ pub fn Candidate.has_stopped(self, now: Size, options: Options) -> Bool {
 }
 
 pub fn Candidate.is_predicting(self, now: Size, options: Options) -> Bool {
-  // It never predicts from too few numbers, or after too many misses.
+  spec is_trusted =
+    @confirmations >= options.confirmations and @misses(now, options) < options.max_misses
+  claim result == (is_trusted and @expected is not none)
+
+  // It never predicts from too few numbers.
   claim if result { @sweep.members.size >= 3 + options.confirmations }
-  claim if result { @misses(now, options) < options.max_misses }
 
   @confirmations >= options.confirmations
     and not @has_stopped(now, options)

@@ -93,6 +93,7 @@ pub fn Tracker.new(options: Options = Options {}) -> Tracker { Tracker { options
 
 // Passes in the stream's next number.
 pub fn Tracker.push(edit self, number: Int) -> Outcome {
+  claim terminates
   claim @stream == old @stream + [number]
 
   // The caller gets each sweep that's finished.
@@ -157,6 +158,7 @@ pub fn Tracker.predictions(self, ahead: Size = 1) -> List<Int> {
 // Ends the stream, and returns the sweeps that were still open, in the order that they began. The
 // tracker can then take another stream, whose positions and counts carry on from this one's.
 pub fn Tracker.finish(edit self) -> List<Sweep> {
+  claim terminates
   claim @stream == old @stream and @candidates.is_empty() and @strays.is_empty()
   claim is_permutation(@finished, old @finished + result)
   claim result.size == (old @candidates).count(each => each.is_sweep(@options))
@@ -266,6 +268,8 @@ fn Tracker.add_stray(edit self, number: Int) {
 fn Tracker.settle(edit self, taker: Size, take outcome: Outcome) -> Outcome {
   var index = taker
   while @find_block(index) is some(block) {
+    decreases @candidates.size
+
     outcome.absorbed.extend([@candidates[block.second].id(), @candidates[index].id()])
     @join_rows(block)
     index = @candidates.size - 1
