@@ -18,3 +18,18 @@
 4. A sweep that keeps missing stops predicting.
 5. A hit is counted only for a number that was predicted before it came.
 6. No integer crashes the tracker or wraps around, and a longer stream takes no more memory.
+
+## Other rules
+- Assignment is greedy. Three numbers that line up by chance start a candidate, even if each was the
+  first of its own sweep. Those sweeps then begin one number late, and the three stay strays.
+- If several candidates expect a number, one that predicts gets it, and then the one that had a
+  number most recently.
+- A new candidate only replaces one that has missed and isn't predicting. If there's none, its
+  numbers stay strays. The one that has waited longest goes, but those that are too short to be
+  sweeps go first while they hold more than half of the places.
+- A sweep never skips a value. After a gap, the rest is a new sweep.
+- Two equal runs stay two sweeps, and rows of two numbers come out as two interleaved runs.
+- A new block's confirmations are the numbers of its third row, so it usually predicts at once. Its
+  last row may be short.
+- A sweep ends at either end of Int's range, and predicts nothing beyond it.
+- After `finish`, a tracker takes a new stream, whose positions and counts carry on.
