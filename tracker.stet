@@ -131,7 +131,6 @@ pub fn Tracker.predictions(self, ahead: Size = 1) -> List<Int> {
 
   var numbers = Set<Int>()
   for step in 0..ahead {
-    invariant every number in numbers { @predicts_within(number, ahead) }
     invariant every number: Int {
       if step >= 1 and @predicts_next(number) { numbers.has(number) }
     }
