@@ -27,7 +27,7 @@ fn main() {
 }
 ```
 
-demo/main.stet is a longer example, which `stet run demo/main.stet` runs.
+demo/main.stet is a longer example.
 
 | Call | What it does |
 |-|-|
