@@ -48,6 +48,8 @@ demo/main.stet is a longer example.
   count as strays, and they stay strays if it never is.
 - Three equal runs, one after another at a steady offset, become the rows of a block. Three equal
   blocks nest in the same way, to any depth. A row needs at least three numbers.
+- A new block is confirmed by the numbers of its third row, apart from any that came before that
+  row last stopped.
 - The hit rate is the share of predicted next values that came before their sweep stopped or was
   finished. It leaves out those that still may, and values further ahead.
 
@@ -68,15 +70,14 @@ For a tracker, with any numbers and options:
   sweeps and of strays add up to the numbers passed in, and each finished sweep is handed to you.
 - Expanding a sweep gives exactly the numbers that it took, in the order that they came.
 - Each prediction continues a sweep that has had enough confirmations since it last stopped, and has
-  missed fewer than `max_misses` times in a row.
+  missed fewer than `max_misses` times in a row. That goes for a new block too.
 - A number counts as a hit exactly when it was the next value of a sweep that was predicting, and
   `predictions` lists every such value.
 - It holds no more candidates and strays than the options allow.
 
 ## What's only tested
-That sweeps and blocks are found at all, which candidate gets a number or loses its place, how many
-confirmations a new block starts with, the ids that `push` returns, `open_sweeps`, `untangle`, the
-count of wasted predictions, and the two shares.
+That sweeps and blocks are found at all, which candidate gets a number or loses its place, the ids
+that `push` returns, `open_sweeps`, `untangle`, the count of wasted predictions, and the two shares.
 The tests include a comparison with a slow model on generated streams.
 
 Some indexes and counts are checked at run time. Expanding a pattern that you've built yourself

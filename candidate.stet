@@ -11,30 +11,118 @@ pub type Candidate {
   pub readonly sweep: Sweep,
   // This is none if the next number wouldn't fit in an Int.
   pub readonly expected: Int?,
-  // The expected numbers that have come since it started, or last stopped.
-  pub readonly confirmations: Size,
+  // How many of its numbers have come since it last stopped.
+  pub readonly streak: Size,
 }
   claim @expected == Int.of(@sweep.pattern.exact_at(@sweep.pattern.size))
-  // Each confirmation is a real number of the stream, beyond the three that it started with.
-  claim @confirmations <= @sweep.members.size - starting_size
+  claim @streak <= @sweep.pattern.size
 
-pub fn Candidate.new(take sweep: Sweep, confirmations: Size) -> Candidate {
-  proved require confirmations <= sweep.members.size - starting_size
+// Whether a sweep has missed too often, between its number at one position and a later position.
+pub spec fn stops_between(earlier: Int, later: Int, options: Options) -> Bool {
+  (later - earlier - 1) / options.patience >= options.max_misses
+}
+
+// How many of a sweep's numbers have come since it last stopped. A pause counts even if it was
+// before the sweep was recognized, in its first three numbers or in a block's first three rows.
+pub spec fn streak_of(members: [Entry], options: Options) -> Int {
+  claim min(1, members.size) <= result <= members.size
+  claim every index in members.size - result + 1..members.size {
+    not stops_between(members[index - 1].position, members[index].position, options)
+  }
+
+  if members.size <= 1 { return members.size }
+  last = members.size - 1
+  if stops_between(members[last - 1].position, members[last].position, options) { return 1 }
+  streak_of(members[..last], options) + 1
+}
+
+// Whether the streak is what the positions of its numbers say that it is.
+pub spec fn Candidate.has_true_streak(self, options: Options) -> Bool {
+  @streak == streak_of(@sweep.members, options)
+}
+
+proof fn streak_of_joined(earlier: [Entry], later: [Entry], options: Options) {
+  require earlier.size > 0, later.size > 0
+
+  spec is_unbroken = streak_of(later, options) == later.size
+    and not stops_between(earlier[earlier.size - 1].position, later[0].position, options)
+  claim streak_of(earlier + later, options)
+    == streak_of(later, options) + if is_unbroken { streak_of(earlier, options) } else { 0 }
+
+  prove (earlier + later)[..earlier.size + later.size - 1] == earlier + later[..later.size - 1]
+  if later.size > 1 { streak_of_joined(earlier, later[..later.size - 1], options) }
+}
+
+fn is_stop(earlier: Size, later: Size, options: Options) -> Bool {
+  claim result == stops_between(earlier, later, options)
+
+  later - earlier - 1 >= i128(options.patience) * options.max_misses
+}
+
+fn Candidate.new(take sweep: Sweep, streak: Size) -> Candidate {
+  proved require streak <= sweep.pattern.size
 
   expected = sweep.pattern.at(sweep.pattern.size)
-  Candidate { sweep, expected, confirmations }
+  Candidate { sweep, expected, streak }
+}
+
+// Starts to follow three evenly spaced numbers.
+pub fn Candidate.start(first: Entry, second: Entry, third: Entry, options: Options) -> Candidate {
+  proved require first.position < second.position < third.position
+  claim result.sweep.members == [first, second, third] and result.has_true_streak(options)
+
+  var streak: Size = 3
+  if is_stop(first.position, second.position, options) { streak = 2 }
+  if is_stop(second.position, third.position, options) { streak = 1 }
+  prove streak == streak_of([first, second, third], options) by {
+    unfold streak_of([first, second, third], options) 3
+  }
+
+  Candidate(Sweep.start(first, second, third), streak)
+}
+
+// Starts to follow a block, in place of its three rows.
+pub fn Candidate.of_block(
+  take block: Sweep,
+  first: Candidate,
+  second: Candidate,
+  third: Candidate,
+  options: Options,
+) -> Candidate {
+  proved require block.is_made_of(first.sweep, second.sweep, third.sweep)
+  proved require first.has_true_streak(options)
+    and second.has_true_streak(options)
+    and third.has_true_streak(options)
+  claim identical(result.sweep, old block) and result.has_true_streak(options)
+
+  proof streak_of_joined(first.sweep.members, second.sweep.members, options)
+  proof streak_of_joined(first.sweep.members + second.sweep.members, third.sweep.members, options)
+
+  var streak = third.streak
+  if third.carries_on_from(second, options) {
+    streak += second.streak
+    if second.carries_on_from(first, options) { streak += first.streak }
+  }
+
+  Candidate(block, streak)
+}
+
+// Whether there was no stop from the end of an earlier row to the end of this one.
+fn Candidate.carries_on_from(self, earlier: Candidate, options: Options) -> Bool {
+  @streak == @size() and not earlier.has_stopped(@sweep.first_position, options)
 }
 
 // Takes the number that was expected.
 pub fn Candidate.confirm(edit self, entry: Entry, options: Options) {
   proved require entry.position > @sweep.last_position and @expected == entry.number
-  claim @sweep.members == old @sweep.members + [entry]
+  proved require @has_true_streak(options)
+  claim @sweep.members == old @sweep.members + [entry] and @has_true_streak(options)
 
   // What confirmed it before it stopped no longer counts.
-  spec had_stopped = (old self).misses(entry.position, options) >= options.max_misses
-  claim @confirmations == if had_stopped { 1 } else { old @confirmations + 1 }
+  spec had_stopped = stops_between(old @sweep.last_position, entry.position, options)
+  claim @confirmations() == if had_stopped { 1 } else { (old self).confirmations() + 1 }
 
-  @confirmations = if @has_stopped(entry.position, options) { 1 } else { @confirmations + 1 }
+  @streak = if @has_stopped(entry.position, options) { 1 } else { @streak + 1 }
   @sweep.add(entry)
   @expected = @sweep.pattern.at(@sweep.pattern.size)
 }
@@ -51,24 +139,29 @@ pub fn Candidate.is_sweep(self, options: Options) -> Bool {
 // How many numbers have gone by since its last one.
 pub fn Candidate.wait(self, now: Size) -> Int { now - @sweep.last_position - 1 }
 
-spec fn Candidate.misses(self, now: Int, options: Options) -> Int {
-  (now - 1 - @sweep.last_position) / options.patience
-}
+// The numbers that have come since it last stopped, leaving out those that set its pattern.
+pub fn Candidate.confirmations(self) -> Int { min(@streak, @size() - @sweep.defining_size()) }
 
 // Whether it has missed too many times in a row.
 pub fn Candidate.has_stopped(self, now: Size, options: Options) -> Bool {
-  @wait(now) >= i128(options.patience) * options.max_misses
+  is_stop(@sweep.last_position, now, options)
 }
 
 pub fn Candidate.is_predicting(self, now: Size, options: Options) -> Bool {
-  spec is_trusted =
-    @confirmations >= options.confirmations and @misses(now, options) < options.max_misses
+  spec is_trusted = @confirmations() >= options.confirmations
+    and not stops_between(@sweep.last_position, now, options)
   claim result == (is_trusted and @expected is not none)
 
-  // It never predicts from too few numbers.
-  claim if result { @sweep.members.size >= 3 + options.confirmations }
+  // It never predicts from too few numbers, or from ones that came before a stop.
+  spec members = @sweep.members
+  claim if result { members.size >= 3 + options.confirmations }
+  claim if result and @has_true_streak(options) {
+    every index in members.size - options.confirmations + 1..members.size {
+      not stops_between(members[index - 1].position, members[index].position, options)
+    }
+  }
 
-  @confirmations >= options.confirmations
+  @confirmations() >= options.confirmations
     and not @has_stopped(now, options)
     and @expected is not none
 }

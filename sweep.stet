@@ -21,6 +21,10 @@ pub type Sweep {
   claim in_stream_order(@members)
   claim @members[0].position == @first_position
   claim @members[@members.size - 1].position == @last_position
+  // A block has three rows or more, each of which could have been a sweep.
+  claim if @pattern.nesting.last() is some(rows) {
+    rows.size >= starting_size and @pattern.size >= 3 * rows.size
+  }
 
 internal fn Sweep.start(first: Entry, second: Entry, third: Entry) -> Sweep {
   proved require first.position < second.position < third.position
@@ -46,6 +50,13 @@ internal fn Sweep.add(edit self, entry: Entry) {
   @members = proof_only(@members + [entry])
   @pattern.size += 1
   @last_position = entry.position
+}
+
+// How many numbers it took to set the pattern: a run's first three, or a block's first two rows.
+internal fn Sweep.defining_size(self) -> Int {
+  claim starting_size <= result <= @pattern.size
+
+  if @pattern.nesting.last() is some(rows) { 2 * rows.size } else { starting_size }
 }
 
 // Whether this could be the row after another: it has the same shape, and began after that ended.

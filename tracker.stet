@@ -55,6 +55,8 @@ pub type Tracker {
   // What's held came before the next number, so adding that keeps a sweep in order.
   claim in_stream_order(@strays) and every stray in @strays { stray.position < @now }
   claim every each in @candidates { each.sweep.last_position < @now }
+  // No candidate is credited with numbers that came before it last stopped, even a new block.
+  claim every each in @candidates { each.has_true_streak(@options) }
 
 // Whether this is the only sweep that has been finished since an earlier state.
 spec fn Tracker.has_finished(self, earlier: Tracker, sweep: Sweep?) -> Bool {
@@ -245,7 +247,7 @@ fn Tracker.start(edit self, line: Line, number: Int) {
 
   second = @strays.remove(line.second)
   first = @strays.remove(line.first)
-  @candidates.push(Candidate(Sweep.start(first, second, Entry { position: @now, number }), 0))
+  @candidates.push(Candidate.start(first, second, Entry { position: @now, number }, @options))
   @now += 1
   @stream = proof_only(@stream + [number])
 }
@@ -321,8 +323,14 @@ fn Tracker.find_block(self, third: Size) -> Block? {
 fn Tracker.join_rows(edit self, block: Block) {
   proved require block.is_among(@candidates)
 
-  // The first two rows set the pattern, so each number of the third confirmed it.
-  joined = Candidate(block.sweep, @candidates[block.third].size())
+  joined = Candidate.of_block(
+    block.sweep,
+    @candidates[block.first],
+    @candidates[block.second],
+    @candidates[block.third],
+    @options,
+  )
+
   var indexes = [block.first, block.second, block.third]
   indexes.sort()
   _ = @candidates.remove(indexes[2])

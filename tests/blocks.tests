@@ -1,5 +1,5 @@
 import strides { Options, Outcome, Pattern, Rows }
-import ./helpers { interleave, noise, patterns_in, repeat, run, tracker_after }
+import ./helpers { interleave, noise, patterns_in, push_all, repeat, run, tracker_after }
 
 test "equal runs at a steady offset are one block" {
   width = each(3, 4, 5, 40)
@@ -61,6 +61,25 @@ test "a block needs its confirmations too" {
   numbers = repeat(run(0, 1, 3), 100, 4)
   expect tracker_after(numbers[..10], options).predictions().is_empty()
   expect tracker_after(numbers[..11], options).predictions() == [302]
+}
+
+test "a block whose third row had stopped has to be confirmed again" {
+  var tracker = tracker_after(run(0, 1, 6) + run(100, 1, 6) + run(200, 1, 5) + noise(100) + [205])
+  expect tracker.open_sweeps().map(sweep => sweep.pattern.size) == [18]
+  expect tracker.predictions().is_empty()
+  expect not tracker.push(300).is_hit
+  expect tracker.predictions() == [301]
+}
+
+test "a new block is confirmed by what came after a pause, wherever in its third row that was" {
+  numbers = repeat(repeat(run(0, 1, 3), 100, 3), 7000, 3)
+  since = each(1..=12)
+  confirmations = each(1..=10)
+  options = Options { confirmations, patience: 2, max_misses: 2 }
+  var tracker = tracker_after(numbers[..27 - since] + noise(4), options)
+  _ = push_all(edit tracker, numbers[27 - since..])
+  expect tracker.open_sweeps().map(sweep => sweep.expand()) == [numbers]
+  expect tracker.predictions().has(21_000) == (min(since, 9) >= confirmations)
 }
 
 test "a block may span the Ints" {

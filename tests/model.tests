@@ -124,10 +124,19 @@ fn Model.join(edit self, position: Int) -> Bool {
   // The third row's next value isn't wasted, since no caller could have seen it.
   @wasted += [a, b].count(group => predicts(group, @options))
   @groups.retain(group => group != a and group != b and group != c)
+
+  // The third row confirms the block, as if the block had been there to take its numbers.
+  var confirmations = 0, previous = b.last_position()
+  for seen in c.members {
+    misses = (seen.position - previous - 1) / @options.patience
+    confirmations = if misses >= @options.max_misses { 1 } else { confirmations + 1 }
+    previous = seen.position
+  }
+
   @groups.push(Group {
     members: a.members + b.members + c.members,
     row_sizes: c.row_sizes + [c.members.size],
-    confirmations: c.members.size,
+    confirmations,
   })
 
   true
