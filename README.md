@@ -47,7 +47,11 @@ demo/main.stet is a longer example.
 - A candidate counts as a sweep, and predicts, once it has been confirmed. Until then its numbers
   count as strays, and they stay strays if it never is.
 - Three equal runs, one after another at a steady offset, become the rows of a block. Three equal
-  blocks nest in the same way, to any depth. A row needs at least three numbers.
+  blocks nest in the same way. A row needs at least three numbers.
+- `max_candidates` limits the depth, since two rows of each level hold places while they wait for a
+  third. Counting a plain run as 1 deep, a block that's d deep needs 2d - 1 places, beside those
+  that other sweeps hold. So the default reaches 8 deep. A deeper one comes out as several sweeps:
+  one that's 12 deep, with three of everything, as 81 that are 8 deep. With 23 places it's one.
 - A new block is confirmed by the numbers of its third row, apart from any that came before that
   row last stopped.
 - The hit rate is the share of predicted next values that came before their sweep stopped or was
@@ -55,7 +59,7 @@ demo/main.stet is a longer example.
 
 | Option | Default | Meaning |
 |-|-|-|
-| `max_candidates` | 16 | How many progressions are followed at once. |
+| `max_candidates` | 16 | How many progressions are followed at once. For blocks that are d deep, use at least 2d - 1. |
 | `recent_strays` | 64 | How many of the latest strays may start one. For n sweeps that take turns, use at least 2n. |
 | `confirmations` | 2 | How many expected numbers have to follow the first three. A sweep that has stopped needs this many again. |
 | `patience` | 24 | A sweep misses each time that this many numbers go by without the one it expects. |

@@ -3,9 +3,10 @@ import ./pattern { Positive }
 // It takes two strays and a new number to start a progression.
 pub type StrayCount = Int where it >= 2
 
-// How a tracker behaves. The defaults suit up to 16 sweeps at a time.
+// How a tracker behaves. The defaults suit up to 16 sweeps at a time, or one that's 8 deep.
 pub data Options {
-  // How many progressions are followed at once.
+  // How many progressions are followed at once. This also limits nesting: counting a plain run as 1
+  // deep, it takes 2d - 1 places to find a block that's d deep.
   max_candidates: Positive = 16,
   // How many of the latest strays may start a progression. To find n sweeps that take turns, this
   // has to be at least 2n.

@@ -32,6 +32,23 @@ test "one number can complete a row, a block and a block of blocks" {
   expect tracker.finish().map(sweep => sweep.expand()) == [numbers]
 }
 
+// Three of everything. A plain run is 1 deep, and no two levels line up by chance.
+fn nested(depth: Size) -> List<Int> {
+  var numbers = run(0, 1, 3)
+  for level in 1..depth { numbers = repeat(numbers, 10.pow(level), 3) }
+  numbers
+}
+
+test "each level of nesting takes two more places" {
+  depth = each(2..=7)
+  numbers = nested(depth)
+  enough = patterns_in(numbers, Options { max_candidates: 2 * depth - 1 })
+  expect enough.map(pattern => (pattern.size, pattern.nesting.size)) == [(numbers.size, depth - 1)]
+
+  too_few = patterns_in(numbers, Options { max_candidates: 2 * depth - 2 })
+  expect too_few.all(pattern => pattern.nesting.size < depth - 1)
+}
+
 test "runs stay apart if they're too few, unequal or unevenly spaced" {
   two = run(0, 1, 6) + run(100, 1, 6)
   expect patterns_in(two).size == 2
