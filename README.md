@@ -75,8 +75,9 @@ For a tracker, with any numbers and options:
 - Expanding a sweep gives exactly the numbers that it took, in the order that they came.
 - Each prediction continues a sweep that has had enough confirmations since it last stopped, and has
   missed fewer than `max_misses` times in a row. That goes for a new block too.
-- A number counts as a hit exactly when it was the next value of a sweep that was predicting, and
-  `predictions` lists every such value.
+- `predictions` lists exactly the next `ahead` values of those sweeps, nearest first and none twice.
+  A sweep's values end before the first one that doesn't fit in an Int.
+- A number counts as a hit exactly when `predictions()` listed it just before it came.
 - It holds no more candidates and strays than the options allow.
 
 ## What's only tested

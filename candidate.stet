@@ -166,9 +166,17 @@ pub fn Candidate.is_predicting(self, now: Size, options: Options) -> Bool {
     and @expected is not none
 }
 
-// The number that it predicts will come after `step` others of its own.
-pub fn Candidate.prediction(self, step: Size, now: Size, options: Options) -> Int? {
-  if @is_predicting(now, options) { @sweep.pattern.at(@size() + step) } else { none }
+// Whether it predicts that a number will come after `step` others of its own.
+pub spec fn Candidate.predicts_at(
+  self,
+  number: Int,
+  step: Int,
+  now: Size,
+  options: Options,
+) -> Bool {
+  @is_predicting(now, options)
+    and @sweep.pattern.goes_on_for(step)
+    and number == @sweep.pattern.exact_at(@size() + step)
 }
 
 // Whether a new candidate may have its place. If one that's doing well could lose it, too many

@@ -20,17 +20,27 @@ pub spec fn Pattern.exact_at(self, index: Int) -> Int {
   @start + distance(@stride, @nesting, index)
 }
 
+pub spec fn Pattern.fits_at(self, index: Int) -> Bool {
+  Int.min_value() <= @exact_at(index) <= Int.max_value()
+}
+
+// Whether it can go on for this many more numbers, without reaching one that doesn't fit in an Int.
+pub spec fn Pattern.goes_on_for(self, count: Int) -> Bool {
+  every index in @size..@size + count { @fits_at(index) }
+}
+
 // Returns the number at an index. Past the end, that's the number which would come if the pattern
 // went on. It's none if the number doesn't fit in an Int.
-pub fn Pattern.at(self, index: Size) -> Int? {
+pub fn Pattern.at(self, index: Int) -> Int? {
+  require index >= 0
   claim never panics
   claim match result {
     some(number) => number == @exact_at(index)
-    none => not (Int.min_value() <= @exact_at(index) <= Int.max_value())
+    none => not @fits_at(index)
   }
 
   // Two Ints can be further apart than an Int can say, so the sum is wider.
-  var number = i128(@start), rest = Int(index)
+  var number = i128(@start), rest = index
   for level, rows in reverse @nesting {
     invariant 0 <= rest <= index
     invariant -(index - rest) * (1 << 63) <= number - @start <= (index - rest) * (1 << 63)

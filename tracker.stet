@@ -73,8 +73,17 @@ spec fn Tracker.predicts_next(self, number: Int) -> Bool {
 // Whether a number is one of the next `ahead` of a sweep that predicts.
 spec fn Tracker.predicts_within(self, number: Int, ahead: Int) -> Bool {
   any each in @candidates {
-    each.is_predicting(@now, @options) and any index in each.size()..each.size() + ahead {
-      number == each.sweep.pattern.exact_at(index)
+    any step in 0..ahead { each.predicts_at(number, step, @now, @options) }
+  }
+}
+
+// Whether no number is listed after one that's further off.
+spec fn Tracker.is_nearest_first(self, numbers: [Int]) -> Bool {
+  every later in 0..numbers.size {
+    every earlier in 0..later {
+      every ahead: Size {
+        if @predicts_within(numbers[later], ahead) { @predicts_within(numbers[earlier], ahead) }
+      }
     }
   }
 }
@@ -126,30 +135,50 @@ pub fn Tracker.push(edit self, number: Int) -> Outcome {
 // Returns the values that are worth preparing for: the next `ahead` of each sweep that predicts.
 // All the nearest ones come first, and none is listed twice.
 pub fn Tracker.predictions(self, ahead: Size = 1) -> List<Int> {
-  claim every number in result { @predicts_within(number, ahead) }
+  claim terminates
+  claim every number: Int { result.has(number) == @predicts_within(number, ahead) }
+  claim @is_nearest_first(result) and result.all_distinct(number => number)
+
+  // By default, they're just the numbers that would count as hits.
   claim every number: Int {
-    if ahead >= 1 and @predicts_next(number) { result.has(number) }
+    if ahead == 1 { result.has(number) == @predicts_next(number) }
   }
 
+  // A sweep never skips a value, so it ends at the first one that doesn't fit in an Int.
   var numbers = Set<Int>()
+  var goes_on = @candidates.map(each => each.is_predicting(@now, @options))
   for step in 0..ahead {
-    invariant every number: Int {
-      if step >= 1 and @predicts_next(number) { numbers.has(number) }
+    invariant goes_on.size == @candidates.size
+    invariant every index, each in @candidates {
+      goes_on[index]
+        == (each.is_predicting(@now, @options) and each.sweep.pattern.goes_on_for(step))
     }
 
+    invariant every number: Int { numbers.has(number) == @predicts_within(number, step) }
+    invariant @is_nearest_first(numbers.keys())
+
+    if not goes_on.has(true) { break }
     for index, each in @candidates {
-      invariant every number in numbers { @predicts_within(number, ahead) }
+      invariant goes_on.size == @candidates.size
+      invariant every at, other in @candidates {
+        goes_on[at]
+          == (other.is_predicting(@now, @options)
+            and other.sweep.pattern.goes_on_for(step + Int(at < index)))
+      }
+
       invariant every number: Int {
-        if step >= 1 and @predicts_next(number) { numbers.has(number) }
+        numbers.has(number)
+          == (@predicts_within(number, step)
+            or any at in 0..index { @candidates[at].predicts_at(number, step, @now, @options) })
       }
 
-      invariant every done in @candidates[..index] {
-        if step == 0 and done.is_predicting(@now, @options) and done.expected is some(number) {
-          numbers.has(number)
-        }
-      }
+      invariant @is_nearest_first(numbers.keys())
 
-      if each.prediction(step, @now, @options) is some(number) { numbers.add(number) }
+      if not goes_on[index] { continue }
+      match each.sweep.pattern.at(each.size() + step) {
+        some(number) => numbers.add(number)
+        none => goes_on[index] = false
+      }
     }
   }
 

@@ -142,8 +142,18 @@ fn Model.join(edit self, position: Int) -> Bool {
   true
 }
 
-fn Model.predictions(self) -> Set<Int> {
-  Set.of(@groups.filter(group => predicts(group, @options)).filter_map(group => group.next()))
+// Plays each sweep forward, a number at a time.
+fn Model.predictions(self, ahead: Size) -> List<Int> {
+  var groups = @groups.filter(group => predicts(group, @options)), numbers = List<Int>()
+  for _ in 0..ahead {
+    for edit group in groups {
+      number = group.next() else continue
+      numbers.push_unique(number)
+      group.members.push(Seen { position: @count, number })
+    }
+  }
+
+  numbers
 }
 
 fn Model.open_sweeps(self) -> List<List<Int>> {
@@ -167,7 +177,8 @@ test "the tracker agrees with the model after every number" (seed: u64) {
     model.push(number)
     expect finished == model.finished
     expect tracker.open_sweeps().map(sweep => sweep.expand()) == model.open_sweeps()
-    expect Set.of(tracker.predictions()) == model.predictions()
+    expect tracker.predictions() == model.predictions(1)
+    expect tracker.predictions(5) == model.predictions(5)
     expect tracker.stats() == model.stats()
   }
 

@@ -1,5 +1,5 @@
 import strides { Options, Pattern, Tracker }
-import ./helpers { interleave, noise, patterns_in, push_all, run, tracker_after }
+import ./helpers { interleave, noise, patterns_in, push_all, repeat, run, tracker_after }
 
 const strict = Options { confirmations: 3, patience: 4, max_misses: 2 }
 
@@ -39,6 +39,20 @@ test "predictions end at the largest Int" {
   expect tracker.predictions(4) == [Int.max_value()]
   expect tracker.push(Int.max_value()).is_hit and tracker.predictions(4).is_empty()
   expect tracker.stats().hit_rate() == 1.0
+}
+
+test "a block predicts nothing after a value that doesn't fit, even if later ones do" {
+  // The fifth row would be most + 1, most, most - 1.
+  most = Int.max_value()
+  numbers = repeat(run(most - 39, -1, 3), 10, 4)
+  expect tracker_after(numbers[..10]).predictions(9) == numbers[10..]
+}
+
+test "looking any distance ahead is quick once no sweep goes on" {
+  far = Size.largest()
+  expect Tracker().predictions(far).is_empty()
+  expect tracker_after([1, 2, 3]).predictions(far).is_empty()
+  expect tracker_after(run(Int.max_value() - 5, 1, 5)).predictions(far) == [Int.max_value()]
 }
 
 test "the hit rate counts a prediction once it has come true or been given up" {
