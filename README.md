@@ -78,11 +78,14 @@ For a tracker, with any numbers and options:
 - `predictions` lists exactly the next `ahead` values of those sweeps, nearest first and none twice.
   A sweep's values end before the first one that doesn't fit in an Int.
 - A number counts as a hit exactly when `predictions()` listed it just before it came.
+- A prediction is counted whenever the sweep that took a number goes on to predict. The wasted ones
+  are those that neither came true nor are still waiting, and their count never falls. No count is
+  negative, and both shares are from 0 to 1.
 - It holds no more candidates and strays than the options allow.
 
 ## What's only tested
 That sweeps and blocks are found at all, which candidate gets a number or loses its place, the ids
-that `push` returns, `open_sweeps`, `untangle`, the count of wasted predictions, and the two shares.
+that `push` returns, `open_sweeps`, `untangle`, and the division that gives each share.
 The tests include a comparison with a slow model on generated streams.
 
 Some indexes and counts are checked at run time. Expanding a pattern that you've built yourself

@@ -11,12 +11,28 @@ pub data Stats {
 }
 
 // The share of the numbers that looked random, from 0 to 1. It's none for an empty stream.
-pub fn Stats.random_share(self) -> F64? { share(@strays, @numbers) }
+pub fn Stats.random_share(self) -> F64? {
+  claim never panics
+  claim (result is none) == (@numbers == 0)
+  claim if result is some(share) and 0 <= @strays <= @numbers { 0.0 <= share <= 1.0 }
+
+  share(F64(@strays), F64(@numbers))
+}
 
 // The share of predictions that came true, from 0 to 1. It leaves out those that still may, and is
 // none until one has been settled.
-pub fn Stats.hit_rate(self) -> F64? { share(@hits, @hits + @wasted) }
+pub fn Stats.hit_rate(self) -> F64? {
+  claim never panics
+  claim if @hits >= 0 and @wasted >= 0 {
+    match result {
+      some(rate) => @hits + @wasted > 0 and 0.0 <= rate <= 1.0
+      none => @hits + @wasted == 0
+    }
+  }
 
-fn share(part: Int, whole: Int) -> F64? {
-  if whole == 0 { none } else { F64(part) / F64(whole) }
+  share(F64(@hits), F64(@hits) + F64(@wasted))
+}
+
+fn share(part: F64, whole: F64) -> F64? {
+  if whole == 0.0 { none } else { part / whole }
 }

@@ -50,6 +50,10 @@ pub type Tracker {
   claim @dropped_count == @dropped.size
   claim @now
     == @candidates.sum(each => each.size()) + @finished_count + @strays.size + @dropped_count
+  // A prediction is a hit, is still waiting or was wasted, and each number makes one at most.
+  claim @hit_count + @candidates.count(each => each.is_predicting(@now, @options))
+    <= @prediction_count
+  claim @prediction_count <= @now
   // Memory doesn't grow with the stream.
   claim @candidates.size <= @options.max_candidates and @strays.size <= @options.recent_strays
   // What's held came before the next number, so adding that keeps a sweep in order.
@@ -57,6 +61,31 @@ pub type Tracker {
   claim every each in @candidates { each.sweep.last_position < @now }
   // No candidate is credited with numbers that came before it last stopped, even a new block.
   claim every each in @candidates { each.has_true_streak(@options) }
+
+// How many predictions neither came true nor are still waiting.
+spec fn Tracker.wasted(self) -> Int {
+  @prediction_count - @hit_count - @candidates.count(each => each.is_predicting(@now, @options))
+}
+
+// Whether a candidate is the one that took the latest number.
+spec fn Tracker.took_latest(self, taker: Size) -> Bool {
+  taker < @candidates.size and every index, each in @candidates {
+    (each.sweep.last_position == @now - 1) == (index == taker)
+  }
+}
+
+// How many predictions were made before the latest number, which a certain candidate took.
+spec fn Tracker.earlier_predictions(self, taker: Size) -> Int {
+  @prediction_count
+    - Int(taker < @candidates.size and @candidates[taker].is_predicting(@now, @options))
+}
+
+// Whether the candidate that took the latest number predicts another.
+spec fn Tracker.has_new_prediction(self) -> Bool {
+  any each in @candidates {
+    each.sweep.last_position == @now - 1 and each.is_predicting(@now, @options)
+  }
+}
 
 // Whether this is the only sweep that has been finished since an earlier state.
 spec fn Tracker.has_finished(self, earlier: Tracker, sweep: Sweep?) -> Bool {
@@ -113,6 +142,10 @@ pub fn Tracker.push(edit self, number: Int) -> Outcome {
   // The hits are just the numbers that were predicted.
   claim result.is_hit == (old self).predicts_next(number)
   claim @hit_count == old @hit_count + Int(result.is_hit)
+
+  // Each prediction is counted as it's made, and one that was wasted stays wasted.
+  claim @prediction_count == old @prediction_count + Int(@has_new_prediction())
+  claim @wasted() >= (old self).wasted()
 
   if @find_expecting(number) is some(index) {
     is_hit = @extend(index, number)
@@ -192,6 +225,7 @@ pub fn Tracker.finish(edit self) -> List<Sweep> {
   claim @stream == old @stream and @candidates.is_empty() and @strays.is_empty()
   claim is_permutation(@finished, old @finished + result)
   claim result.size == (old @candidates).count(each => each.is_sweep(@options))
+  claim @hit_count == old @hit_count and @prediction_count == old @prediction_count
 
   var sweeps = List<Sweep>()
   while not @candidates.is_empty() {
@@ -219,7 +253,13 @@ pub fn Tracker.open_sweeps(self) -> List<Sweep> {
 
 pub fn Tracker.stats(self) -> Stats {
   claim result.numbers == @stream.size and result.in_sweeps + result.strays == result.numbers
-  claim result.hits == @hit_count
+  claim result.hits == @hit_count and result.wasted == @wasted()
+  claim result.in_sweeps >= 0 and result.strays >= 0
+  claim result.hits >= 0 and result.wasted >= 0 and result.hits + result.wasted <= result.numbers
+
+  // So both shares are from 0 to 1.
+  claim if result.random_share() is some(share) { 0.0 <= share <= 1.0 }
+  claim if result.hit_rate() is some(rate) { 0.0 <= rate <= 1.0 }
   claim result.in_sweeps
     == @finished.sum(sweep => sweep.pattern.size)
       + @candidates.sum(each => if each.is_sweep(@options) { each.size() } else { 0 })
@@ -260,6 +300,7 @@ fn Tracker.find_expecting(self, number: Int) -> Size? {
 // Gives a candidate the number that it expects, and returns whether that was a hit.
 fn Tracker.extend(edit self, index: Size, number: Int) -> Bool {
   proved require index < @candidates.size and @candidates[index].expected == number
+  claim @wasted() >= (old self).wasted()
 
   edit chosen = @candidates[index]
   is_hit = chosen.is_predicting(@now, @options)
@@ -267,21 +308,27 @@ fn Tracker.extend(edit self, index: Size, number: Int) -> Bool {
   @now += 1
   @stream = proof_only(@stream + [number])
   if is_hit { @hit_count += 1 }
+  if @candidates[index].is_predicting(@now, @options) { @prediction_count += 1 }
   is_hit
 }
 
 // Starts a candidate from two strays, and the new number that continues them.
 fn Tracker.start(edit self, line: Line, number: Int) {
   proved require line.leads_to(@strays, number) and @candidates.size < @options.max_candidates
+  claim @wasted() >= (old self).wasted()
 
   second = @strays.remove(line.second)
   first = @strays.remove(line.first)
-  @candidates.push(Candidate.start(first, second, Entry { position: @now, number }, @options))
+  started = Candidate.start(first, second, Entry { position: @now, number }, @options)
   @now += 1
   @stream = proof_only(@stream + [number])
+  if started.is_predicting(@now, @options) { @prediction_count += 1 }
+  @candidates.push(started)
 }
 
 fn Tracker.add_stray(edit self, number: Int) {
+  claim @wasted() >= (old self).wasted()
+
   if @strays.size == @options.recent_strays {
     @dropped = proof_only(@dropped + [@strays[0]])
     _ = @strays.remove(0)
@@ -296,16 +343,21 @@ fn Tracker.add_stray(edit self, number: Int) {
 // Completes the outcome for a candidate that has just taken a number. The number may have ended a
 // block's third row, and that block may be the third of its own kind.
 fn Tracker.settle(edit self, taker: Size, take outcome: Outcome) -> Outcome {
+  proved require @took_latest(taker) and @earlier_predictions(taker) < @now
+  claim @prediction_count == (old self).earlier_predictions(taker) + Int(@has_new_prediction())
+  claim @wasted() >= (old self).wasted()
+
   var index = taker
   while @find_block(index) is some(block) {
     decreases @candidates.size
+    invariant @took_latest(index) and @wasted() >= (old self).wasted()
+    invariant @earlier_predictions(index) == (old self).earlier_predictions(taker)
 
     outcome.absorbed.extend([@candidates[block.second].id(), @candidates[index].id()])
     @join_rows(block)
     index = @candidates.size - 1
   }
 
-  if @candidates[index].is_predicting(@now, @options) { @prediction_count += 1 }
   outcome.candidate = @candidates[index].id()
   outcome
 }
@@ -317,6 +369,8 @@ fn Tracker.settle(edit self, taker: Size, take outcome: Outcome) -> Outcome {
 // first rows. They don't always go first, since old sweeps would then leave no room for narrow
 // rows.
 fn Tracker.make_room(edit self) -> Sweep? {
+  claim @wasted() >= (old self).wasted()
+
   if @candidates.size < @options.max_candidates { return none }
 
   // The number that needs the room has gone by too.
@@ -351,6 +405,10 @@ fn Tracker.find_block(self, third: Size) -> Block? {
 // Replaces three rows with their block, which becomes the newest candidate.
 fn Tracker.join_rows(edit self, block: Block) {
   proved require block.is_among(@candidates)
+  proved require @took_latest(block.third) and @earlier_predictions(block.third) < @now
+  claim @candidates.size == old @candidates.size - 2 and @took_latest(@candidates.size - 1)
+  claim @earlier_predictions(@candidates.size - 1) == (old self).earlier_predictions(block.third)
+  claim @wasted() >= (old self).wasted()
 
   joined = Candidate.of_block(
     block.sweep,
@@ -359,6 +417,10 @@ fn Tracker.join_rows(edit self, block: Block) {
     @candidates[block.third],
     @options,
   )
+
+  // The block's prediction takes the place of the third row's, which no caller has seen.
+  if @candidates[block.third].is_predicting(@now, @options) { @prediction_count -= 1 }
+  if joined.is_predicting(@now, @options) { @prediction_count += 1 }
 
   var indexes = [block.first, block.second, block.third]
   indexes.sort()
