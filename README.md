@@ -72,7 +72,9 @@ random. bench/main.stet measures that.
 For a tracker, with any numbers and options:
 - Each number is in exactly one place: a sweep, a candidate or the strays. The counts of numbers in
   sweeps and of strays add up to the numbers passed in, and each finished sweep is handed to you.
-- Expanding a sweep gives exactly the numbers that it took, in the order that they came.
+- Expanding a sweep gives exactly the numbers that it took, in the order that they came. Those are
+  just the numbers that `push` told you have its id, once you've followed what was `absorbed`.
+- `open_sweeps` and `finish` return every unfinished sweep once, in the order that they began.
 - Each prediction continues a sweep that has had enough confirmations since it last stopped, and has
   missed fewer than `max_misses` times in a row. That goes for a new block too.
 - `predictions` lists exactly the next `ahead` values of those sweeps, nearest first and none twice.
@@ -84,8 +86,8 @@ For a tracker, with any numbers and options:
 - It holds no more candidates and strays than the options allow.
 
 ## What's only tested
-That sweeps and blocks are found at all, which candidate gets a number or loses its place, the ids
-that `push` returns, `open_sweeps`, `untangle`, and the division that gives each share.
+That sweeps and blocks are found at all, which candidate gets a number or loses its place,
+`untangle`, and the division that gives each share.
 The tests include a comparison with a slow model on generated streams.
 
 Some indexes and counts are checked at run time. Expanding a pattern that you've built yourself

@@ -3,6 +3,7 @@
 pub module
 
 import ./options
+import ./outcome
 import ./pattern
 import ./stats
 import ./sweep
@@ -10,7 +11,7 @@ import ./tracker
 
 pub type Tracker = tracker.Tracker
 pub type Options = options.Options
-pub type Outcome = tracker.Outcome
+pub type Outcome = outcome.Outcome
 pub type Stats = stats.Stats
 pub type Sweep = sweep.Sweep
 pub type Pattern = pattern.Pattern
@@ -38,11 +39,11 @@ pub fn untangle(numbers: [Int], options: Options = Options {}) -> Report {
   // own.
   var parents = List<Size>()
   for position, number in numbers {
-    outcome = follower.push(number)
-    parent = outcome.candidate else position
+    taken = follower.push(number)
+    parent = taken.candidate else position
     parents.push(parent)
-    for id in outcome.absorbed { parents[id] = parent }
-    if outcome.finished is some(finished) { sweeps.push(finished) }
+    for id in taken.absorbed { parents[id] = parent }
+    if taken.finished is some(finished) { sweeps.push(finished) }
   }
 
   sweeps.append(follower.finish())

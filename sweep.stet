@@ -59,6 +59,68 @@ internal fn Sweep.defining_size(self) -> Int {
   if @pattern.nesting.last() is some(rows) { 2 * rows.size } else { starting_size }
 }
 
+// Whether it has just those numbers of a stream whose positions have its id.
+internal spec fn Sweep.matches_ids(self, stream: [Int], ids: [Size]) -> Bool {
+  stream.size == ids.size
+    and (every member in @members {
+      member.position < ids.size
+        and ids[member.position] == @first_position
+        and stream[member.position] == member.number
+    })
+    and every position, id in ids {
+      if id == @first_position {
+        any member in @members { member.position == position }
+      }
+    }
+}
+
+// Whether it describes the numbers at these positions of a stream, and no others.
+internal spec fn Sweep.describes(self, stream: [Int], positions: [Int]) -> Bool {
+  positions.size == @pattern.size
+    and positions.first() == @first_position
+    and positions.last() == @last_position
+    and every index, position in positions {
+      0 <= position < stream.size and stream[position] == @pattern.exact_at(index)
+    }
+}
+
+// The positions that have an id, in order.
+pub spec fn positions_with(id: Int, ids: [Size]) -> [Int] {
+  claim every position in result { 0 <= position < ids.size and ids[position] == id }
+  claim every position, each in ids {
+    if each == id { result.has(position) }
+  } by {
+    prove range_list(0, ids.size)[position] == position
+  }
+
+  range_list(0, ids.size).filter(position => ids.get(position) == id)
+}
+
+// Whether it describes the numbers that a caller was told have its id.
+internal spec fn Sweep.is_as_told(self, stream: [Int], ids: [Size]) -> Bool {
+  @describes(stream, positions_with(@first_position, ids))
+}
+
+pub proof fn matching_is_as_told(sweep: Sweep, stream: [Int], ids: [Size]) {
+  require sweep.matches_ids(stream, ids)
+  claim sweep.is_as_told(stream, ids)
+
+  spec positions = sweep.members.map(member => Int(member.position))
+  spec told = positions_with(sweep.first_position, ids)
+  prove every position in positions { told.has(position) }
+  prove every position in told { positions.has(position) }
+  same_members_sorted(positions, told, (a, b) => a < b)
+}
+
+// Whether they're in the order that they began, with no id twice.
+pub spec fn in_starting_order(sweeps: [Sweep]) -> Bool {
+  every later in 0..sweeps.size {
+    every earlier in 0..later {
+      sweeps[earlier].first_position < sweeps[later].first_position
+    }
+  }
+}
+
 // Whether this could be the row after another: it has the same shape, and began after that ended.
 internal fn Sweep.repeats(self, earlier: Sweep) -> Bool {
   @pattern.size == earlier.pattern.size

@@ -3,21 +3,9 @@
 import ./candidate { Candidate }
 import ./line { Entry, Line, find_line, in_stream_order }
 import ./options { Options }
+import ./outcome { Outcome, are_first_positions, gives_id }
 import ./stats { Stats }
-import ./sweep { Sweep }
-
-// What happened to a number. A stray's id is its position in the stream, and a candidate's id is
-// the position of its first number.
-pub data Outcome {
-  // The candidate that took the number, or none if it's a stray for now.
-  candidate: Size? = none,
-  // The ids of what else has just become part of that candidate.
-  absorbed: List<Size> = [],
-  // Whether it was one of the tracker's predictions.
-  is_hit: Bool = false,
-  // A sweep that was finished to make room. The tracker doesn't keep it.
-  finished: Sweep? = none,
-}
+import ./sweep { Sweep, in_starting_order, matching_is_as_told }
 
 pub type Tracker {
   options: Options,
@@ -35,6 +23,8 @@ pub type Tracker {
   stream: ProofOnly<List<Int>> = proof_only([]),
   finished: ProofOnly<List<Sweep>> = proof_only([]),
   dropped: ProofOnly<List<Entry>> = proof_only([]),
+  // And for each position, the id that a caller would have for it by following the outcomes.
+  ids: ProofOnly<List<Size>> = proof_only([]),
 }
   // Each number of the stream is in exactly one place, and nothing else is in any.
   claim every entry: Entry {
@@ -44,7 +34,22 @@ pub type Tracker {
         + @dropped.count_of(entry)
       == Int(entry.position < @stream.size and @stream[entry.position] == entry.number)
   }
-  // The counts agree with that.
+  // The ids say the same: each sweep or candidate has just the numbers with its own id, and a
+  // recent stray shares its id with nothing.
+  claim @ids.size == @now and are_first_positions(@ids)
+  claim every each in @candidates { each.sweep.matches_ids(@stream, @ids) }
+  claim every sweep in @finished { sweep.matches_ids(@stream, @ids) }
+  claim every stray in @strays {
+    stray.position < @stream.size
+      and @stream[stray.position] == stray.number
+      and every position, id in @ids { (id == stray.position) == (position == stray.position) }
+  }
+  claim @candidates.all_distinct(each => each.id())
+    and @finished.all_distinct(sweep => sweep.first_position)
+  claim every each in @candidates {
+    every sweep in @finished { each.id() != sweep.first_position }
+  }
+  // The counts agree too.
   claim @now == @stream.size
   claim @finished_count == @finished.sum(sweep => sweep.pattern.size)
   claim @dropped_count == @dropped.size
@@ -61,6 +66,11 @@ pub type Tracker {
   claim every each in @candidates { each.sweep.last_position < @now }
   // No candidate is credited with numbers that came before it last stopped, even a new block.
   claim every each in @candidates { each.has_true_streak(@options) }
+
+// The sweeps that are still being followed.
+spec fn Tracker.unfinished(self) -> [Sweep] {
+  @candidates.filter(each => each.is_sweep(@options)).map(each => each.sweep)
+}
 
 // How many predictions neither came true nor are still waiting.
 spec fn Tracker.wasted(self) -> Int {
@@ -136,8 +146,14 @@ pub fn Tracker.push(edit self, number: Int) -> Outcome {
   claim terminates
   claim @stream == old @stream + [number]
 
+  // The outcome says where the number went, and all that moved with it.
+  claim result.updates(old @ids, @ids)
+
   // The caller gets each sweep that's finished.
   claim @has_finished(old self, result.finished)
+  claim if result.finished is some(sweep) { sweep.is_as_told(@stream, @ids) } by {
+    if result.finished is some(sweep) { matching_is_as_told(sweep, @stream, @ids) }
+  }
 
   // The hits are just the numbers that were predicted.
   claim result.is_hit == (old self).predicts_next(number)
@@ -147,9 +163,10 @@ pub fn Tracker.push(edit self, number: Int) -> Outcome {
   claim @prediction_count == old @prediction_count + Int(@has_new_prediction())
   claim @wasted() >= (old self).wasted()
 
+  ids_before = @ids
   if @find_expecting(number) is some(index) {
     is_hit = @extend(index, number)
-    return @settle(index, Outcome { is_hit })
+    return @settle(index, Outcome { is_hit }, ids_before)
   }
 
   if find_line(@strays, number) is some(line) {
@@ -157,7 +174,7 @@ pub fn Tracker.push(edit self, number: Int) -> Outcome {
     if @candidates.size < @options.max_candidates {
       absorbed: List<Size> = [@strays[line.second].position]
       @start(line, number)
-      return @settle(@candidates.size - 1, Outcome { absorbed, finished })
+      return @settle(@candidates.size - 1, Outcome { absorbed, finished }, ids_before)
     }
   }
 
@@ -224,14 +241,18 @@ pub fn Tracker.finish(edit self) -> List<Sweep> {
   claim terminates
   claim @stream == old @stream and @candidates.is_empty() and @strays.is_empty()
   claim is_permutation(@finished, old @finished + result)
-  claim result.size == (old @candidates).count(each => each.is_sweep(@options))
+  claim is_permutation(result, (old self).unfinished()) and in_starting_order(result)
+  claim @ids == old @ids
+  claim every sweep in result { sweep.is_as_told(@stream, @ids) } by {
+    matching_is_as_told(sweep, @stream, @ids)
+  }
+
   claim @hit_count == old @hit_count and @prediction_count == old @prediction_count
 
   var sweeps = List<Sweep>()
   while not @candidates.is_empty() {
     invariant @stream == old @stream and identical(@finished, old @finished + sweeps)
-    invariant sweeps.size + @candidates.count(each => each.is_sweep(@options))
-      == (old @candidates).count(each => each.is_sweep(@options))
+    invariant is_permutation(@unfinished() + sweeps, (old self).unfinished())
 
     if @close(@candidates.size - 1) is some(sweep) { sweeps.push(sweep) }
   }
@@ -245,6 +266,11 @@ pub fn Tracker.finish(edit self) -> List<Sweep> {
 
 // Returns the sweeps that aren't finished yet, in the order that they began.
 pub fn Tracker.open_sweeps(self) -> List<Sweep> {
+  claim is_permutation(result, @unfinished()) and in_starting_order(result)
+  claim every sweep in result { sweep.is_as_told(@stream, @ids) } by {
+    matching_is_as_told(sweep, @stream, @ids)
+  }
+
   @candidates
     .filter(each => each.is_sweep(@options))
     .map(each => each.sweep)
@@ -261,8 +287,7 @@ pub fn Tracker.stats(self) -> Stats {
   claim if result.random_share() is some(share) { 0.0 <= share <= 1.0 }
   claim if result.hit_rate() is some(rate) { 0.0 <= rate <= 1.0 }
   claim result.in_sweeps
-    == @finished.sum(sweep => sweep.pattern.size)
-      + @candidates.sum(each => if each.is_sweep(@options) { each.size() } else { 0 })
+    == @finished.sum(sweep => sweep.pattern.size) + @unfinished().sum(sweep => sweep.pattern.size)
 
   open = @candidates.sum(each => if each.is_sweep(@options) { each.size() } else { 0 })
   unconfirmed = @candidates.sum(each => if each.is_sweep(@options) { 0 } else { each.size() })
@@ -301,7 +326,11 @@ fn Tracker.find_expecting(self, number: Int) -> Size? {
 fn Tracker.extend(edit self, index: Size, number: Int) -> Bool {
   proved require index < @candidates.size and @candidates[index].expected == number
   claim @wasted() >= (old self).wasted()
+  claim index < @candidates.size
+    and @candidates[index].id() < old @now
+    and gives_id(old @ids, @ids, @candidates[index].id(), [])
 
+  @ids = proof_only(@ids + [@candidates[index].id()])
   edit chosen = @candidates[index]
   is_hit = chosen.is_predicting(@now, @options)
   chosen.confirm(Entry { position: @now, number }, @options)
@@ -316,9 +345,15 @@ fn Tracker.extend(edit self, index: Size, number: Int) -> Bool {
 fn Tracker.start(edit self, line: Line, number: Int) {
   proved require line.leads_to(@strays, number) and @candidates.size < @options.max_candidates
   claim @wasted() >= (old self).wasted()
+  claim @candidates.size > 0
+    and @candidates[@candidates.size - 1].id() < old @now
+    and gives_id(old @ids, @ids, @candidates[@candidates.size - 1].id(), [
+      (old @strays)[line.second].position,
+    ])
 
   second = @strays.remove(line.second)
   first = @strays.remove(line.first)
+  @ids = proof_only(@ids.with_item_at(second.position, first.position) + [first.position])
   started = Candidate.start(first, second, Entry { position: @now, number }, @options)
   @now += 1
   @stream = proof_only(@stream + [number])
@@ -336,14 +371,22 @@ fn Tracker.add_stray(edit self, number: Int) {
   }
 
   @strays.push(Entry { position: @now, number })
+  @ids = proof_only(@ids + [@now])
   @now += 1
   @stream = proof_only(@stream + [number])
 }
 
 // Completes the outcome for a candidate that has just taken a number. The number may have ended a
 // block's third row, and that block may be the third of its own kind.
-fn Tracker.settle(edit self, taker: Size, take outcome: Outcome) -> Outcome {
+fn Tracker.settle(
+  edit self,
+  taker: Size,
+  take outcome: Outcome,
+  ids_before: ProofOnly<List<Size>>,
+) -> Outcome {
   proved require @took_latest(taker) and @earlier_predictions(taker) < @now
+  proved require gives_id(ids_before, @ids, @candidates[taker].id(), outcome.absorbed)
+  claim result.updates(ids_before, @ids)
   claim @prediction_count == (old self).earlier_predictions(taker) + Int(@has_new_prediction())
   claim @wasted() >= (old self).wasted()
 
@@ -352,6 +395,7 @@ fn Tracker.settle(edit self, taker: Size, take outcome: Outcome) -> Outcome {
     decreases @candidates.size
     invariant @took_latest(index) and @wasted() >= (old self).wasted()
     invariant @earlier_predictions(index) == (old self).earlier_predictions(taker)
+    invariant gives_id(ids_before, @ids, @candidates[index].id(), outcome.absorbed)
 
     outcome.absorbed.extend([@candidates[block.second].id(), @candidates[index].id()])
     @join_rows(block)
@@ -410,6 +454,14 @@ fn Tracker.join_rows(edit self, block: Block) {
   claim @earlier_predictions(@candidates.size - 1) == (old self).earlier_predictions(block.third)
   claim @wasted() >= (old self).wasted()
 
+  spec first = (old @candidates)[block.first].id()
+  spec second = (old @candidates)[block.second].id()
+  spec third = (old @candidates)[block.third].id()
+  claim @candidates[@candidates.size - 1].id() == first and first < second < third < @now - 1
+  claim (old @ids)[second] == second and (old @ids)[third] == third
+  claim @ids == (old @ids).map(id => if id == second or id == third { first } else { id })
+
+  @ids = proof_only(@ids.map(id => if id == second or id == third { first } else { id }))
   joined = Candidate.of_block(
     block.sweep,
     @candidates[block.first],

@@ -1,7 +1,7 @@
 // Checks the package's rules from outside, using only what a caller can see.
 
 import random
-import strides { Tracker, untangle }
+import strides { Sweep, Tracker, untangle }
 import ./streams { any_options, any_stream }
 
 test "each sweep expands to the numbers assigned to it, and the rest are the strays" (seed: u64) {
@@ -25,6 +25,34 @@ test "each sweep expands to the numbers assigned to it, and the rest are the str
   for index, sweep in report.sweeps {
     expect report.assignments.find(index) == sweep.first_position
     expect report.assignments.find_last_where(each => each == index) == sweep.last_position
+  }
+}
+
+test "the outcomes say what each sweep holds, even if the stream is ended along the way" (
+  seed: u64,
+) {
+  var rng = random.new(seed)
+  var tracker = Tracker(any_options(edit rng)), finished = List<Sweep>()
+
+  // Each number so far, with the id that the outcomes have given it.
+  var told = List<(Size, Int)>()
+  for position, number in any_stream(edit rng) {
+    outcome = tracker.push(number)
+    id = outcome.candidate else position
+    told = told.map(((had, earlier)) => (if outcome.absorbed.has(had) { id } else { had }, earlier))
+    told.push((id, number))
+    if outcome.finished is some(sweep) { finished.push(sweep) }
+    if rng.below(100) == 0 {
+      open = tracker.open_sweeps()
+      expect tracker.finish() == open
+      finished.append(open)
+    }
+
+    sweeps = finished + tracker.open_sweeps()
+    expect sweeps.sum(sweep => sweep.pattern.size) == tracker.stats().in_sweeps
+    if sweeps.is_empty() { continue }
+    sweep = sweeps[rng.below(sweeps.size)]
+    expect sweep.expand() == told.filter(each => each.0 == sweep.first_position).map(each => each.1)
   }
 }
 
