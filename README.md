@@ -83,11 +83,13 @@ For a tracker, with any numbers and options:
 - A prediction is counted whenever the sweep that took a number goes on to predict. The wasted ones
   are those that neither came true nor are still waiting, and their count never falls. No count is
   negative, and both shares are from 0 to 1.
+- `untangle` assigns each number to one sweep or to none. Each sweep expands to exactly the numbers
+  assigned to it, in order, and the counts in its report agree.
 - It holds no more candidates and strays than the options allow.
 
 ## What's only tested
-That sweeps and blocks are found at all, which candidate gets a number or loses its place,
-`untangle`, and the division that gives each share.
+That sweeps and blocks are found at all, which candidate gets a number or loses its place, and
+the division that gives each share.
 The tests include a comparison with a slow model on generated streams.
 
 Some indexes and counts are checked at run time. Expanding a pattern that you've built yourself

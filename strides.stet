@@ -2,11 +2,12 @@
 
 pub module
 
+import ./assignments { are_exact, assign, assigning_by_id_is_exact, lead_to }
 import ./options
 import ./outcome
 import ./pattern
 import ./stats
-import ./sweep
+import ./sweep { in_starting_order }
 import ./tracker
 
 pub type Tracker = tracker.Tracker
@@ -33,24 +34,48 @@ pub data Report {
 // Sorts a whole stream into sweeps and strays. For a stream that's still arriving, or is too long
 // to hold, use a Tracker.
 pub fn untangle(numbers: [Int], options: Options = Options {}) -> Report {
-  var follower = Tracker(options), sweeps = List<Sweep>()
+  claim terminates
 
-  // For each position, the id of what it became part of. That's an earlier position, or else its
-  // own.
-  var parents = List<Size>()
+  // Each number is assigned to one of the sweeps or to none, and each sweep describes just its own.
+  claim are_exact(result.assignments, result.sweeps, numbers) and in_starting_order(result.sweeps)
+
+  // The counts agree with that.
+  claim result.stats.numbers == numbers.size
+  claim result.stats.in_sweeps == result.sweeps.sum(each => each.pattern.size)
+  claim result.stats.strays == numbers.size - result.stats.in_sweeps
+
+  var follower = Tracker(options), sweeps = List<Sweep>(), parents = List<Size>()
   for position, number in numbers {
+    invariant follower.stream == numbers[..position] and identical(sweeps, follower.finished)
+    invariant lead_to(parents, follower.ids)
+
     taken = follower.push(number)
     parent = taken.candidate else position
     parents.push(parent)
-    for id in taken.absorbed { parents[id] = parent }
+    spec before = parents
+    for done, id in taken.absorbed {
+      invariant parents.size == before.size
+      invariant every at, each in parents {
+        each == if taken.absorbed[..done].has(at) { parent } else { before[at] }
+      }
+
+      parents[id] = parent
+    }
+
     if taken.finished is some(finished) { sweeps.push(finished) }
   }
 
   sweeps.append(follower.finish())
   sweeps.sort_by(each => each.first_position)
+  prove is_permutation(sweeps, follower.finished)
+  prove follower.finished.all_distinct(each => each.first_position)
+  prove sweeps.all_distinct(each => each.first_position) by {
+    permutation_distinct(sweeps, follower.finished, each => each.first_position)
+  }
 
-  var assignments = List<Size?>.filled(numbers.size, none)
-  for index, each in sweeps { assignments[each.first_position] = index }
-  for position, parent in parents { assignments[position] = assignments[parent] }
-  Report { sweeps, assignments, stats: follower.stats() }
+  prove every each in sweeps { each.matches_ids(numbers, follower.ids) }
+
+  assigned = assign(sweeps, parents, follower.ids)
+  proof assigning_by_id_is_exact(assigned, sweeps, numbers, follower.ids)
+  Report { sweeps, assignments: assigned, stats: follower.stats() }
 }

@@ -20,11 +20,11 @@ pub type Tracker {
   prediction_count: Size = 0,
   hit_count: Size = 0,
   // Only proofs keep these: every number so far, and the sweeps and strays that were let go of.
-  stream: ProofOnly<List<Int>> = proof_only([]),
-  finished: ProofOnly<List<Sweep>> = proof_only([]),
+  internal readonly stream: ProofOnly<List<Int>> = proof_only([]),
+  internal readonly finished: ProofOnly<List<Sweep>> = proof_only([]),
   dropped: ProofOnly<List<Entry>> = proof_only([]),
   // And for each position, the id that a caller would have for it by following the outcomes.
-  ids: ProofOnly<List<Size>> = proof_only([]),
+  internal readonly ids: ProofOnly<List<Size>> = proof_only([]),
 }
   // Each number of the stream is in exactly one place, and nothing else is in any.
   claim every entry: Entry {
@@ -45,7 +45,7 @@ pub type Tracker {
       and every position, id in @ids { (id == stray.position) == (position == stray.position) }
   }
   claim @candidates.all_distinct(each => each.id())
-    and @finished.all_distinct(sweep => sweep.first_position)
+  claim @finished.all_distinct(sweep => sweep.first_position)
   claim every each in @candidates {
     every sweep in @finished { each.id() != sweep.first_position }
   }
@@ -139,7 +139,11 @@ spec fn Block.is_among(self, candidates: [Candidate]) -> Bool {
     )
 }
 
-pub fn Tracker.new(options: Options = Options {}) -> Tracker { Tracker { options } }
+pub fn Tracker.new(options: Options = Options {}) -> Tracker {
+  claim result.stream.size == 0 and result.finished.size == 0
+
+  Tracker { options }
+}
 
 // Passes in the stream's next number.
 pub fn Tracker.push(edit self, number: Int) -> Outcome {
