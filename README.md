@@ -86,11 +86,12 @@ For a tracker, with any numbers and options:
 - `untangle` assigns each number to one sweep or to none. Each sweep expands to exactly the numbers
   assigned to it, in order, and the counts in its report agree.
 - It holds no more candidates and strays than the options allow.
+- `push`, `predictions`, `stats`, `open_sweeps`, `finish`, `untangle` and a sweep's `expand` always
+  end, and don't panic on any integer. A tracker's one limit is that it takes 2^56 numbers in all.
 
 ## What's only tested
 That sweeps and blocks are found at all, which candidate gets a number or loses its place, and
 the division that gives each share.
 The tests include a comparison with a slow model on generated streams.
 
-Some indexes and counts are checked at run time. Expanding a pattern that you've built yourself
-panics if its numbers don't fit in an Int.
+Expanding a pattern that you've built yourself panics if its numbers don't fit in an Int.

@@ -68,7 +68,8 @@ fn Candidate.new(take sweep: Sweep, streak: Size) -> Candidate {
 
 // Starts to follow three evenly spaced numbers.
 pub fn Candidate.start(first: Entry, second: Entry, third: Entry, options: Options) -> Candidate {
-  proved require first.position < second.position < third.position
+  proved require first.position < second.position < third.position < Size.largest()
+  proved require second.number - first.number == third.number - second.number
   claim result.sweep.members == [first, second, third] and result.has_true_streak(options)
 
   var streak: Size = 3
@@ -114,7 +115,8 @@ fn Candidate.carries_on_from(self, earlier: Candidate, options: Options) -> Bool
 
 // Takes the number that was expected.
 pub fn Candidate.confirm(edit self, entry: Entry, options: Options) {
-  proved require entry.position > @sweep.last_position and @expected == entry.number
+  proved require @sweep.last_position < entry.position < Size.largest()
+    and @expected == entry.number
   proved require @has_true_streak(options)
   claim @sweep.members == old @sweep.members + [entry] and @has_true_streak(options)
 

@@ -2,6 +2,9 @@
 
 pub module
 
+// This covers the modules below too, so code that's added later can't rest on a run-time guard.
+must only panic explicitly
+
 import ./assignments { are_exact, assign, assigning_by_id_is_exact, lead_to }
 import ./options
 import ./outcome
@@ -34,6 +37,8 @@ pub data Report {
 // Sorts a whole stream into sweeps and strays. For a stream that's still arriving, or is too long
 // to hold, use a Tracker.
 pub fn untangle(numbers: [Int], options: Options = Options {}) -> Report {
+  // No list is long enough for that one.
+  claim never panics except [tracker.Tracker.out_of_positions]
   claim terminates
 
   // Each number is assigned to one of the sweeps or to none, and each sweep describes just its own.

@@ -21,17 +21,19 @@ pub type Sweep {
   claim in_stream_order(@members)
   claim @members[0].position == @first_position
   claim @members[@members.size - 1].position == @last_position
+  // So its size can't overflow while there are positions left.
+  claim @pattern.size <= @last_position - @first_position + 1 and @last_position < Size.largest()
   // A block has three rows or more, each of which could have been a sweep.
   claim if @pattern.nesting.last() is some(rows) {
     rows.size >= starting_size and @pattern.size >= 3 * rows.size
   }
 
 internal fn Sweep.start(first: Entry, second: Entry, third: Entry) -> Sweep {
-  proved require first.position < second.position < third.position
+  proved require first.position < second.position < third.position < Size.largest()
+  proved require second.number - first.number == third.number - second.number
   claim result.members == [first, second, third]
 
-  stride = steady_step(first.number, second.number, third.number)
-    else panic("a sweep starts with evenly spaced numbers")
+  stride = steady_step(first.number, second.number, third.number) else never
 
   Sweep {
     pattern: Pattern { start: first.number, stride, size: starting_size },
@@ -43,7 +45,7 @@ internal fn Sweep.start(first: Entry, second: Entry, third: Entry) -> Sweep {
 
 // Adds the number that the pattern goes on to.
 internal fn Sweep.add(edit self, entry: Entry) {
-  proved require entry.position > @last_position
+  proved require @last_position < entry.position < Size.largest()
     and entry.number == @pattern.exact_at(@pattern.size)
   claim @members == old @members + [entry]
 
@@ -156,6 +158,8 @@ internal fn Sweep.of_rows(first: Sweep, second: Sweep, third: Sweep) -> Sweep? {
 
 // Returns the numbers that were assigned to this sweep, in the order that they came.
 pub fn Sweep.expand(self) -> List<Int> {
+  claim never panics
+  claim terminates
   claim result == @members.map(member => member.number)
 
   @pattern.expand()

@@ -140,13 +140,23 @@ spec fn Block.is_among(self, candidates: [Candidate]) -> Bool {
 }
 
 pub fn Tracker.new(options: Options = Options {}) -> Tracker {
+  claim never panics
   claim result.stream.size == 0 and result.finished.size == 0
 
   Tracker { options }
 }
 
+// At 10 ns a number, this would take over 20 years. If `push` required it instead, every caller
+// that has its own guards proved would have to count its calls.
+internal fn Tracker.out_of_positions(self) -> never {
+  proved require @stream.size == 1 << 56
+
+  panic("a tracker takes at most 2^56 numbers")
+}
+
 // Passes in the stream's next number.
 pub fn Tracker.push(edit self, number: Int) -> Outcome {
+  claim never panics except [Tracker.out_of_positions]
   claim terminates
   claim @stream == old @stream + [number]
 
@@ -166,6 +176,8 @@ pub fn Tracker.push(edit self, number: Int) -> Outcome {
   // Each prediction is counted as it's made, and one that was wasted stays wasted.
   claim @prediction_count == old @prediction_count + Int(@has_new_prediction())
   claim @wasted() >= (old self).wasted()
+
+  if @now == Size.largest() { @out_of_positions() }
 
   ids_before = @ids
   if @find_expecting(number) is some(index) {
@@ -189,6 +201,7 @@ pub fn Tracker.push(edit self, number: Int) -> Outcome {
 // Returns the values that are worth preparing for: the next `ahead` of each sweep that predicts.
 // All the nearest ones come first, and none is listed twice.
 pub fn Tracker.predictions(self, ahead: Size = 1) -> List<Int> {
+  claim never panics
   claim terminates
   claim every number: Int { result.has(number) == @predicts_within(number, ahead) }
   claim @is_nearest_first(result) and result.all_distinct(number => number)
@@ -242,6 +255,7 @@ pub fn Tracker.predictions(self, ahead: Size = 1) -> List<Int> {
 // Ends the stream, and returns the sweeps that were still open, in the order that they began. The
 // tracker can then take another stream, whose positions and counts carry on from this one's.
 pub fn Tracker.finish(edit self) -> List<Sweep> {
+  claim never panics
   claim terminates
   claim @stream == old @stream and @candidates.is_empty() and @strays.is_empty()
   claim is_permutation(@finished, old @finished + result)
@@ -270,6 +284,8 @@ pub fn Tracker.finish(edit self) -> List<Sweep> {
 
 // Returns the sweeps that aren't finished yet, in the order that they began.
 pub fn Tracker.open_sweeps(self) -> List<Sweep> {
+  claim never panics
+  claim terminates
   claim is_permutation(result, @unfinished()) and in_starting_order(result)
   claim every sweep in result { sweep.is_as_told(@stream, @ids) } by {
     matching_is_as_told(sweep, @stream, @ids)
@@ -282,6 +298,8 @@ pub fn Tracker.open_sweeps(self) -> List<Sweep> {
 }
 
 pub fn Tracker.stats(self) -> Stats {
+  claim never panics
+  claim terminates
   claim result.numbers == @stream.size and result.in_sweeps + result.strays == result.numbers
   claim result.hits == @hit_count and result.wasted == @wasted()
   claim result.in_sweeps >= 0 and result.strays >= 0
@@ -293,8 +311,17 @@ pub fn Tracker.stats(self) -> Stats {
   claim result.in_sweeps
     == @finished.sum(sweep => sweep.pattern.size) + @unfinished().sum(sweep => sweep.pattern.size)
 
-  open = @candidates.sum(each => if each.is_sweep(@options) { each.size() } else { 0 })
-  unconfirmed = @candidates.sum(each => if each.is_sweep(@options) { 0 } else { each.size() })
+  var open = 0, unconfirmed = 0
+  for index, each in @candidates {
+    invariant open >= 0 and unconfirmed >= 0
+    invariant open
+      == @candidates[..index].sum(done => if done.is_sweep(@options) { done.size() } else { 0 })
+    invariant open + unconfirmed + @candidates[index..].sum(left => left.size())
+      == @candidates.sum(one => one.size())
+
+    if each.is_sweep(@options) { open += each.size() } else { unconfirmed += each.size() }
+  }
+
   in_sweeps = @finished_count + open
   strays = @dropped_count + @strays.size + unconfirmed
   pending = @candidates.count(each => each.is_predicting(@now, @options))
@@ -328,6 +355,7 @@ fn Tracker.find_expecting(self, number: Int) -> Size? {
 
 // Gives a candidate the number that it expects, and returns whether that was a hit.
 fn Tracker.extend(edit self, index: Size, number: Int) -> Bool {
+  proved require @now < Size.largest()
   proved require index < @candidates.size and @candidates[index].expected == number
   claim @wasted() >= (old self).wasted()
   claim index < @candidates.size
@@ -347,6 +375,7 @@ fn Tracker.extend(edit self, index: Size, number: Int) -> Bool {
 
 // Starts a candidate from two strays, and the new number that continues them.
 fn Tracker.start(edit self, line: Line, number: Int) {
+  proved require @now < Size.largest()
   proved require line.leads_to(@strays, number) and @candidates.size < @options.max_candidates
   claim @wasted() >= (old self).wasted()
   claim @candidates.size > 0
@@ -366,6 +395,7 @@ fn Tracker.start(edit self, line: Line, number: Int) {
 }
 
 fn Tracker.add_stray(edit self, number: Int) {
+  proved require @now < Size.largest()
   claim @wasted() >= (old self).wasted()
 
   if @strays.size == @options.recent_strays {
@@ -417,6 +447,7 @@ fn Tracker.settle(
 // first rows. They don't always go first, since old sweeps would then leave no room for narrow
 // rows.
 fn Tracker.make_room(edit self) -> Sweep? {
+  proved require @now < Size.largest()
   claim @wasted() >= (old self).wasted()
 
   if @candidates.size < @options.max_candidates { return none }
