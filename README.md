@@ -69,29 +69,41 @@ With the defaults, a number takes about 10 to 35 ns in a long sweep, and 170 ns 
 random. bench/main.stet measures that.
 
 ## What's proved
-For a tracker, with any numbers and options:
+With any numbers and options:
 - Each number is in exactly one place: a sweep, a candidate or the strays. The counts of numbers in
   sweeps and of strays add up to the numbers passed in, and each finished sweep is handed to you.
 - Expanding a sweep gives exactly the numbers that it took, in the order that they came. Those are
   just the numbers that `push` told you have its id, once you've followed what was `absorbed`.
 - `open_sweeps` and `finish` return every unfinished sweep once, in the order that they began.
-- Each prediction continues a sweep that has had enough confirmations since it last stopped, and has
-  missed fewer than `max_misses` times in a row. That goes for a new block too.
+- `untangle` assigns each number to one sweep or to none. Each sweep expands to exactly the numbers
+  assigned to it, in order, and the report's counts of numbers and strays agree with its sweeps.
+- A sweep predicts exactly when it has had enough confirmations since it last stopped, has missed
+  fewer than `max_misses` times in a row, and its next value fits in an Int. That goes for a new
+  block too.
 - `predictions` lists exactly the next `ahead` values of those sweeps, nearest first and none twice.
   A sweep's values end before the first one that doesn't fit in an Int.
 - A number counts as a hit exactly when `predictions()` listed it just before it came.
 - A prediction is counted whenever the sweep that took a number goes on to predict. The wasted ones
-  are those that neither came true nor are still waiting, and their count never falls. No count is
-  negative, and both shares are from 0 to 1.
-- `untangle` assigns each number to one sweep or to none. Each sweep expands to exactly the numbers
-  assigned to it, in order, and the counts in its report agree.
-- It holds no more candidates and strays than the options allow.
+  are those that neither came true nor are still waiting, and their count never falls. No count in
+  a tracker's stats is negative, and both shares are from 0 to 1.
+- A number that a candidate expects always goes to a candidate, and the search among the recent
+  strays never overlooks two that line up with a new number.
+- A tracker holds no more candidates and strays than the options allow, and no description has more
+  than 34 levels of `nesting`.
 - `push`, `predictions`, `stats`, `open_sweeps`, `finish`, `untangle` and a sweep's `expand` always
-  end, and don't panic on any integer. A tracker's one limit is that it takes 2^56 numbers in all.
+  end, and no integer makes them panic.
+
+The proofs stop at these limits:
+- A tracker takes 2^56 numbers in all, which is over 20 years' worth, and `push` then panics.
+- They don't cover running out of memory or time. What `expand` and `predictions` take grows with
+  the sweep's size and with `ahead`.
+- Expanding a pattern that you've built yourself panics if its numbers don't fit in an Int.
 
 ## What's only tested
-That sweeps and blocks are found at all, which candidate gets a number or loses its place, and
-the division that gives each share.
-The tests include a comparison with a slow model on generated streams.
+- That sweeps and blocks are found at all, and how deep they nest with a given `max_candidates`.
+- Which of several candidates gets a number, which strays start one, and which loses its place.
+- The order of predictions that are equally far ahead.
+- That each share is the right fraction, and the hits and wasted predictions in `untangle`'s report.
+- The text of a description.
 
-Expanding a pattern that you've built yourself panics if its numbers don't fit in an Int.
+The tests include a comparison with a slow model on generated streams.

@@ -135,6 +135,8 @@ pub fn Candidate.size(self) -> Size { @sweep.pattern.size }
 
 // Whether it's too long to be put down to chance. Until then, its numbers count as strays.
 pub fn Candidate.is_sweep(self, options: Options) -> Bool {
+  claim result == (@sweep.members.size >= 3 + options.confirmations)
+
   @size() - starting_size >= options.confirmations
 }
 

@@ -32,18 +32,39 @@ pub spec fn Line.leads_to(self, strays: [Entry], number: Int) -> Bool {
 // newest second one, and then the newest first one.
 pub fn find_line(strays: [Entry], number: Int) -> Line? {
   claim if result is some(line) { line.leads_to(strays, number) }
+  claim every line: Line {
+    if line.leads_to(strays, number) { result is not none }
+  }
 
   // Most random numbers line up with nothing. Marking the strays in a table rules out most of the
   // second ones at one look each, where trying every pair would take ten times as long.
   var marked = [false; 1 << bucket_bits]
-  for stray in strays { marked[bucket(stray.number)] = true }
+  for index, stray in strays {
+    invariant every done in 0..index { marked[bucket(strays[done].number)] }
+
+    marked[bucket(stray.number)] = true
+  }
 
   for second in reverse 0..strays.size {
+    invariant every line: Line {
+      if line.leads_to(strays, number) { line.second < second }
+    }
+
     // If this wraps, no first number exists, and the exact test below finds none.
     wanted = strays[second].number *% 2 -% number
+    prove every line: Line {
+      if line.second == second and line.leads_to(strays, number) {
+        strays[line.first].number == wanted
+      }
+    }
+
     if not marked[bucket(wanted)] { continue }
 
     for first in reverse 0..second {
+      invariant every line: Line {
+        if line.second == second and line.leads_to(strays, number) { line.first < first }
+      }
+
       if steady_step(strays[first].number, strays[second].number, number) is not none {
         return Line { first, second }
       }

@@ -23,6 +23,8 @@ pub type Sweep {
   claim @members[@members.size - 1].position == @last_position
   // So its size can't overflow while there are positions left.
   claim @pattern.size <= @last_position - @first_position + 1 and @last_position < Size.largest()
+  // Each level of nesting takes three times the numbers, so a description stays small.
+  claim @pattern.size >= 3.power(@pattern.nesting.size + 1) and @pattern.nesting.size <= 34
   // A block has three rows or more, each of which could have been a sweep.
   claim if @pattern.nesting.last() is some(rows) {
     rows.size >= starting_size and @pattern.size >= 3 * rows.size

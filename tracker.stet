@@ -66,6 +66,10 @@ pub type Tracker {
   claim every each in @candidates { each.sweep.last_position < @now }
   // No candidate is credited with numbers that came before it last stopped, even a new block.
   claim every each in @candidates { each.has_true_streak(@options) }
+  // All of that is by the caller's options, and a prediction that was wasted stays wasted.
+  claim every method {
+    @options == old @options and @wasted() >= (old self).wasted()
+  }
 
 // The sweeps that are still being followed.
 spec fn Tracker.unfinished(self) -> [Sweep] {
@@ -142,6 +146,7 @@ spec fn Block.is_among(self, candidates: [Candidate]) -> Bool {
 pub fn Tracker.new(options: Options = Options {}) -> Tracker {
   claim never panics
   claim result.stream.size == 0 and result.finished.size == 0
+  claim result.options == options and result.prediction_count == 0
 
   Tracker { options }
 }
@@ -163,6 +168,9 @@ pub fn Tracker.push(edit self, number: Int) -> Outcome {
   // The outcome says where the number went, and all that moved with it.
   claim result.updates(old @ids, @ids)
 
+  // A number that a candidate expects is never left as a stray.
+  claim if (old @candidates).any(each => each.expected == number) { result.candidate is not none }
+
   // The caller gets each sweep that's finished.
   claim @has_finished(old self, result.finished)
   claim if result.finished is some(sweep) { sweep.is_as_told(@stream, @ids) } by {
@@ -173,9 +181,8 @@ pub fn Tracker.push(edit self, number: Int) -> Outcome {
   claim result.is_hit == (old self).predicts_next(number)
   claim @hit_count == old @hit_count + Int(result.is_hit)
 
-  // Each prediction is counted as it's made, and one that was wasted stays wasted.
+  // Each prediction is counted as it's made.
   claim @prediction_count == old @prediction_count + Int(@has_new_prediction())
-  claim @wasted() >= (old self).wasted()
 
   if @now == Size.largest() { @out_of_positions() }
 
@@ -334,6 +341,8 @@ fn Tracker.find_expecting(self, number: Int) -> Size? {
     index < @candidates.size and @candidates[index].expected == number
   }
 
+  claim if @candidates.any(each => each.expected == number) { result is not none }
+
   // A number that was predicted goes to a sweep that predicted it.
   claim if @predicts_next(number) {
     result is some(index) and @candidates[index].is_predicting(@now, @options)
@@ -357,7 +366,6 @@ fn Tracker.find_expecting(self, number: Int) -> Size? {
 fn Tracker.extend(edit self, index: Size, number: Int) -> Bool {
   proved require @now < Size.largest()
   proved require index < @candidates.size and @candidates[index].expected == number
-  claim @wasted() >= (old self).wasted()
   claim index < @candidates.size
     and @candidates[index].id() < old @now
     and gives_id(old @ids, @ids, @candidates[index].id(), [])
@@ -377,7 +385,6 @@ fn Tracker.extend(edit self, index: Size, number: Int) -> Bool {
 fn Tracker.start(edit self, line: Line, number: Int) {
   proved require @now < Size.largest()
   proved require line.leads_to(@strays, number) and @candidates.size < @options.max_candidates
-  claim @wasted() >= (old self).wasted()
   claim @candidates.size > 0
     and @candidates[@candidates.size - 1].id() < old @now
     and gives_id(old @ids, @ids, @candidates[@candidates.size - 1].id(), [
@@ -396,7 +403,6 @@ fn Tracker.start(edit self, line: Line, number: Int) {
 
 fn Tracker.add_stray(edit self, number: Int) {
   proved require @now < Size.largest()
-  claim @wasted() >= (old self).wasted()
 
   if @strays.size == @options.recent_strays {
     @dropped = proof_only(@dropped + [@strays[0]])
@@ -422,7 +428,6 @@ fn Tracker.settle(
   proved require gives_id(ids_before, @ids, @candidates[taker].id(), outcome.absorbed)
   claim result.updates(ids_before, @ids)
   claim @prediction_count == (old self).earlier_predictions(taker) + Int(@has_new_prediction())
-  claim @wasted() >= (old self).wasted()
 
   var index = taker
   while @find_block(index) is some(block) {
@@ -448,7 +453,6 @@ fn Tracker.settle(
 // rows.
 fn Tracker.make_room(edit self) -> Sweep? {
   proved require @now < Size.largest()
-  claim @wasted() >= (old self).wasted()
 
   if @candidates.size < @options.max_candidates { return none }
 
@@ -487,7 +491,6 @@ fn Tracker.join_rows(edit self, block: Block) {
   proved require @took_latest(block.third) and @earlier_predictions(block.third) < @now
   claim @candidates.size == old @candidates.size - 2 and @took_latest(@candidates.size - 1)
   claim @earlier_predictions(@candidates.size - 1) == (old self).earlier_predictions(block.third)
-  claim @wasted() >= (old self).wasted()
 
   spec first = (old @candidates)[block.first].id()
   spec second = (old @candidates)[block.second].id()
