@@ -25,17 +25,9 @@ pub fn assign(sweeps: [Sweep], parents: [Size], ids: ProofOnly<List<Size>>) -> L
   claim every position, assigned in result { is_index_of(assigned, ids[position], sweeps) }
 
   var assignments = List<Size?>.filled(parents.size, none)
-  for index, each in sweeps {
-    invariant assignments.size == parents.size
-    invariant every position, assigned in assignments {
-      is_index_of(assigned, position, sweeps[..index])
-    }
-
-    assignments[each.first_position] = index
-  }
+  for index, each in sweeps { assignments[each.first_position] = index }
 
   for position, parent in parents {
-    invariant assignments.size == parents.size
     invariant every at, assigned in assignments {
       is_index_of(assigned, if at < position { ids[at] } else { at }, sweeps)
     }
@@ -89,7 +81,5 @@ pub proof fn assigning_by_id_is_exact(
     prove every position, assigned in assignments {
       (assigned is some(it) and it == index) == (ids[position] == each.first_position)
     }
-
-    prove positions_in(index, assignments) == positions_with(each.first_position, ids)
   }
 }

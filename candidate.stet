@@ -49,7 +49,6 @@ proof fn streak_of_joined(earlier: [Entry], later: [Entry], options: Options) {
   claim streak_of(earlier + later, options)
     == streak_of(later, options) + if is_unbroken { streak_of(earlier, options) } else { 0 }
 
-  prove (earlier + later)[..earlier.size + later.size - 1] == earlier + later[..later.size - 1]
   if later.size > 1 { streak_of_joined(earlier, later[..later.size - 1], options) }
 }
 
@@ -75,9 +74,6 @@ pub fn Candidate.start(first: Entry, second: Entry, third: Entry, options: Optio
   var streak: Size = 3
   if is_stop(first.position, second.position, options) { streak = 2 }
   if is_stop(second.position, third.position, options) { streak = 1 }
-  prove streak == streak_of([first, second, third], options) by {
-    unfold streak_of([first, second, third], options) 3
-  }
 
   Candidate(Sweep.start(first, second, third), streak)
 }

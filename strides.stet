@@ -59,7 +59,6 @@ pub fn untangle(numbers: [Int], options: Options = Options {}) -> Report {
     parents.push(parent)
     spec before = parents
     for done, id in taken.absorbed {
-      invariant parents.size == before.size
       invariant every at, each in parents {
         each == if taken.absorbed[..done].has(at) { parent } else { before[at] }
       }
@@ -73,7 +72,6 @@ pub fn untangle(numbers: [Int], options: Options = Options {}) -> Report {
   sweeps.append(follower.finish())
   sweeps.sort_by(each => each.first_position)
   prove is_permutation(sweeps, follower.finished)
-  prove follower.finished.all_distinct(each => each.first_position)
   prove sweeps.all_distinct(each => each.first_position) by {
     permutation_distinct(sweeps, follower.finished, each => each.first_position)
   }

@@ -111,8 +111,6 @@ pub proof fn matching_is_as_told(sweep: Sweep, stream: [Int], ids: [Size]) {
 
   spec positions = sweep.members.map(member => Int(member.position))
   spec told = positions_with(sweep.first_position, ids)
-  prove every position in positions { told.has(position) }
-  prove every position in told { positions.has(position) }
   same_members_sorted(positions, told, (a, b) => a < b)
 }
 
