@@ -140,7 +140,15 @@ pub fn Candidate.is_sweep(self, options: Options) -> Bool {
 pub fn Candidate.wait(self, now: Size) -> Int { now - @sweep.last_position - 1 }
 
 // The numbers that have come since it last stopped, leaving out those that set its pattern.
-pub fn Candidate.confirmations(self) -> Int { min(@streak, @size() - @sweep.defining_size()) }
+pub fn Candidate.confirmations(self) -> Int {
+  spec size = @sweep.members.size
+  claim match @sweep.pattern.nesting.last() {
+    none => result == min(@streak, size - 3)
+    some(rows) => result == min(@streak, size - 2 * rows.size)
+  }
+
+  min(@streak, @size() - @sweep.defining_size())
+}
 
 // Whether it has missed too many times in a row.
 pub fn Candidate.has_stopped(self, now: Size, options: Options) -> Bool {

@@ -106,6 +106,18 @@ spec fn Tracker.has_finished(self, earlier: Tracker, sweep: Sweep?) -> Bool {
   identical(@finished, if sweep is some(one) { earlier.finished + [one] } else { earlier.finished })
 }
 
+// Whether this has had one more number than an earlier state, and has finished no more sweeps.
+spec fn Tracker.has_taken(self, earlier: Tracker, number: Int, is_hit: Bool) -> Bool {
+  @stream == earlier.stream + [number]
+    and @hit_count == earlier.hit_count + Int(is_hit)
+    and identical(@finished, earlier.finished)
+}
+
+// Whether this has had the same numbers and hits as an earlier state.
+spec fn Tracker.has_same_stream(self, earlier: Tracker) -> Bool {
+  @stream == earlier.stream and @now == earlier.now and @hit_count == earlier.hit_count
+}
+
 // Whether a number is the next one of a sweep that predicts.
 spec fn Tracker.predicts_next(self, number: Int) -> Bool {
   any each in @candidates {
@@ -174,7 +186,11 @@ pub fn Tracker.push(edit self, number: Int) -> Outcome {
   // The caller gets each sweep that's finished.
   claim @has_finished(old self, result.finished)
   claim if result.finished is some(sweep) { sweep.is_as_told(@stream, @ids) } by {
-    if result.finished is some(sweep) { matching_is_as_told(sweep, @stream, @ids) }
+    if result.finished is some(sweep) {
+      // It's the newest of the finished sweeps, which all match their ids.
+      prove @finished.size > 0 and identical(@finished[@finished.size - 1], sweep)
+      matching_is_as_told(sweep, @stream, @ids)
+    }
   }
 
   // The hits are just the numbers that were predicted.
@@ -219,25 +235,24 @@ pub fn Tracker.predictions(self, ahead: Size = 1) -> List<Int> {
   }
 
   // A sweep never skips a value, so it ends at the first one that doesn't fit in an Int.
-  var numbers = Set<Int>()
-  var goes_on = @candidates.map(each => each.is_predicting(@now, @options))
+  var numbers = Set<Int>(), ended = List<Size>()
   for step in 0..ahead {
-    invariant goes_on.size == @candidates.size
-    invariant every index, each in @candidates {
-      goes_on[index]
-        == (each.is_predicting(@now, @options) and each.sweep.pattern.goes_on_for(step))
+    invariant every at, other in @candidates {
+      if other.is_predicting(@now, @options) {
+        ended.has(at) != other.sweep.pattern.goes_on_for(step)
+      }
     }
 
     invariant every number: Int { numbers.has(number) == @predicts_within(number, step) }
     invariant @is_nearest_first(numbers.keys())
 
-    if not goes_on.has(true) { break }
+    var has_more = false
     for index, each in @candidates {
-      invariant goes_on.size == @candidates.size
       invariant every at, other in @candidates {
-        goes_on[at]
-          == (other.is_predicting(@now, @options)
-            and other.sweep.pattern.goes_on_for(step + Int(at < index)))
+        if other.is_predicting(@now, @options) {
+          ended.has(at) != other.sweep.pattern.goes_on_for(step + Int(at < index))
+            and (has_more or at >= index or ended.has(at))
+        }
       }
 
       invariant every number: Int {
@@ -248,12 +263,16 @@ pub fn Tracker.predictions(self, ahead: Size = 1) -> List<Int> {
 
       invariant @is_nearest_first(numbers.keys())
 
-      if not goes_on[index] { continue }
-      match each.sweep.pattern.at(each.size() + step) {
-        some(number) => numbers.add(number)
-        none => goes_on[index] = false
+      if not each.is_predicting(@now, @options) or ended.has(index) { continue }
+      if each.sweep.pattern.at(each.size() + step) is some(number) {
+        numbers.add(number)
+        has_more = true
+      } else {
+        ended.push(index)
       }
     }
+
+    if not has_more { break }
   }
 
   numbers.keys()
@@ -366,9 +385,10 @@ fn Tracker.find_expecting(self, number: Int) -> Size? {
 fn Tracker.extend(edit self, index: Size, number: Int) -> Bool {
   proved require @now < Size.largest()
   proved require index < @candidates.size and @candidates[index].expected == number
-  claim index < @candidates.size
-    and @candidates[index].id() < old @now
-    and gives_id(old @ids, @ids, @candidates[index].id(), [])
+  claim @has_taken(old self, number, result)
+  claim result == (old @candidates)[index].is_predicting(old @now, old @options)
+  claim @took_latest(index) and @earlier_predictions(index) == old @prediction_count
+  claim gives_id(old @ids, @ids, @candidates[index].id(), [])
 
   @ids = proof_only(@ids + [@candidates[index].id()])
   edit chosen = @candidates[index]
@@ -385,11 +405,12 @@ fn Tracker.extend(edit self, index: Size, number: Int) -> Bool {
 fn Tracker.start(edit self, line: Line, number: Int) {
   proved require @now < Size.largest()
   proved require line.leads_to(@strays, number) and @candidates.size < @options.max_candidates
-  claim @candidates.size > 0
-    and @candidates[@candidates.size - 1].id() < old @now
-    and gives_id(old @ids, @ids, @candidates[@candidates.size - 1].id(), [
-      (old @strays)[line.second].position,
-    ])
+
+  spec absorbed = [(old @strays)[line.second].position]
+  claim @has_taken(old self, number, false)
+  claim @candidates.size > 0 and @took_latest(@candidates.size - 1)
+  claim @earlier_predictions(@candidates.size - 1) == old @prediction_count
+  claim gives_id(old @ids, @ids, @candidates[@candidates.size - 1].id(), absorbed)
 
   second = @strays.remove(line.second)
   first = @strays.remove(line.first)
@@ -403,6 +424,8 @@ fn Tracker.start(edit self, line: Line, number: Int) {
 
 fn Tracker.add_stray(edit self, number: Int) {
   proved require @now < Size.largest()
+  claim @has_taken(old self, number, false) and gives_id(old @ids, @ids, old @now, [])
+  claim @prediction_count == old @prediction_count and not @has_new_prediction()
 
   if @strays.size == @options.recent_strays {
     @dropped = proof_only(@dropped + [@strays[0]])
@@ -426,7 +449,9 @@ fn Tracker.settle(
 ) -> Outcome {
   proved require @took_latest(taker) and @earlier_predictions(taker) < @now
   proved require gives_id(ids_before, @ids, @candidates[taker].id(), outcome.absorbed)
-  claim result.updates(ids_before, @ids)
+  claim result.candidate is not none and result.updates(ids_before, @ids)
+  claim result.is_hit == old outcome.is_hit and identical(result.finished, old outcome.finished)
+  claim @has_same_stream(old self) and identical(@finished, old @finished)
   claim @prediction_count == (old self).earlier_predictions(taker) + Int(@has_new_prediction())
 
   var index = taker
@@ -435,6 +460,7 @@ fn Tracker.settle(
     invariant @took_latest(index) and @wasted() >= (old self).wasted()
     invariant @earlier_predictions(index) == (old self).earlier_predictions(taker)
     invariant gives_id(ids_before, @ids, @candidates[index].id(), outcome.absorbed)
+    invariant @has_same_stream(old self) and identical(@finished, old @finished)
 
     outcome.absorbed.extend([@candidates[block.second].id(), @candidates[index].id()])
     @join_rows(block)
@@ -453,6 +479,9 @@ fn Tracker.settle(
 // rows.
 fn Tracker.make_room(edit self) -> Sweep? {
   proved require @now < Size.largest()
+  claim @has_same_stream(old self) and @has_finished(old self, result)
+  claim @ids == old @ids and @strays == old @strays and @prediction_count == old @prediction_count
+  claim result is none or @candidates.size < @options.max_candidates
 
   if @candidates.size < @options.max_candidates { return none }
 
@@ -491,6 +520,7 @@ fn Tracker.join_rows(edit self, block: Block) {
   proved require @took_latest(block.third) and @earlier_predictions(block.third) < @now
   claim @candidates.size == old @candidates.size - 2 and @took_latest(@candidates.size - 1)
   claim @earlier_predictions(@candidates.size - 1) == (old self).earlier_predictions(block.third)
+  claim @has_same_stream(old self) and identical(@finished, old @finished)
 
   spec first = (old @candidates)[block.first].id()
   spec second = (old @candidates)[block.second].id()
@@ -517,6 +547,9 @@ fn Tracker.join_rows(edit self, block: Block) {
   _ = @candidates.remove(indexes[2])
   _ = @candidates.remove(indexes[1])
   _ = @candidates.remove(indexes[0])
+
+  // Only the third row had the latest number.
+  prove every each in @candidates { each.sweep.last_position != @now - 1 }
   @candidates.push(joined)
 }
 
