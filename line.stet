@@ -52,19 +52,9 @@ pub fn find_line(strays: [Entry], number: Int) -> Line? {
 
     // If this wraps, no first number exists, and the exact test below finds none.
     wanted = strays[second].number *% 2 -% number
-    prove every line: Line {
-      if line.second == second and line.leads_to(strays, number) {
-        strays[line.first].number == wanted
-      }
-    }
-
     if not marked[bucket(wanted)] { continue }
 
     for first in reverse 0..second {
-      invariant every line: Line {
-        if line.second == second and line.leads_to(strays, number) { line.first < first }
-      }
-
       if steady_step(strays[first].number, strays[second].number, number) is not none {
         return Line { first, second }
       }

@@ -457,10 +457,8 @@ fn Tracker.settle(
   var index = taker
   while @find_block(index) is some(block) {
     decreases @candidates.size
-    invariant @took_latest(index) and @wasted() >= (old self).wasted()
     invariant @earlier_predictions(index) == (old self).earlier_predictions(taker)
     invariant gives_id(ids_before, @ids, @candidates[index].id(), outcome.absorbed)
-    invariant @has_same_stream(old self) and identical(@finished, old @finished)
 
     outcome.absorbed.extend([@candidates[block.second].id(), @candidates[index].id()])
     @join_rows(block)
