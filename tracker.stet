@@ -264,7 +264,8 @@ pub fn Tracker.predictions(self, ahead: Size = 1) -> List<Int> {
       invariant @is_nearest_first(numbers.keys())
 
       if not each.is_predicting(@now, @options) or ended.has(index) { continue }
-      if each.sweep.pattern.at(each.size() + step) is some(number) {
+      value = if step == 0 { each.expected } else { each.sweep.pattern.at(each.size() + step) }
+      if value is some(number) {
         numbers.add(number)
         has_more = true
       } else {
