@@ -1,6 +1,7 @@
 #!/bin/sh
-# Adds the package to a new program, as README.md says. The package's own proofs don't show that
-# this works: they prove a private function where it's called, and `stet add` may judge it alone.
+# Follows README.md as a new user would, from adding the package to releasing a program with it.
+# The package's own proofs don't show that this works: they prove a private function where it's
+# called, and a program that adds the package may judge that function alone.
 set -eu
 
 package=$PWD
@@ -26,3 +27,11 @@ name=$(sed -n 's/.*`stet add DIR \([^`]*\)`.*/\1/p' README.md)
 succeeds stet new "$work/app" tool empty
 cd "$work/app"
 succeeds stet add "$package" "$name"
+succeeds stet prove deps
+
+# The example's comments show what it prints.
+sed -n '/^```stet$/,/^```$/p' "$package/README.md" | grep -v '^```' >src/main.stet
+sed -n 's|^ *Console\.print(.*)  // ||p' src/main.stet >"$work/shown"
+succeeds stet release
+out/main >"$work/printed"
+diff "$work/shown" "$work/printed"
