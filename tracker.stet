@@ -554,6 +554,8 @@ fn Tracker.join_rows(edit self, block: Block) {
 
 // Stops following a candidate. If it's too short to be a sweep, its numbers stay strays for good.
 fn Tracker.close(edit self, index: Size) -> Sweep? {
+  require index < @candidates.size
+
   // A sweep is never written off as strays.
   claim (result is not none) == (old @candidates)[index].is_sweep(@options)
 
