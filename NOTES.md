@@ -1,17 +1,7 @@
 # Notes
 
 ## Open questions about the spec
-- **What is a miss?** In an interleaved stream most numbers belong to some other sweep, so one
-  number that doesn't match says little. Here a sweep misses each time that `patience` numbers go by
-  without the one it expects. `patience: 1` makes every other number a miss.
-- **When is a sweep finished?** When its place is needed for a new candidate, or the caller ends the
-  stream. A sweep that has stopped predicting stays open until then, since it may resume, or turn
-  out to be a row of a block.
-- **What confirms a new block?** Its first two rows set the pattern, so here it's the numbers of its
-  third row, and it usually predicts at once. If that row paused for long enough to stop a sweep,
-  only the numbers since then count, as for any other sweep.
-- **What does the hit rate measure?** Of the next values that sweeps predicted, the share that came
-  while they were still predicted. It isn't the share of the stream that was predicted.
+None.
 
 ## Rules that must always hold
 1. Every number that I pass in is counted once: in one sweep, or as a stray.
@@ -21,8 +11,15 @@
 4. A sweep that keeps missing stops predicting.
 5. A hit is counted only for a number that was predicted before it came.
 6. No integer crashes the tracker or wraps around, and a longer stream takes no more memory.
+7. I can add the package to a new project as README.md says, with no error.
 
 ## Other rules
+- A sweep misses each time that `patience` numbers go by without the one that it expects.
+- A sweep is finished when its place is needed, or when the caller ends the stream. One that has
+  stopped predicting stays open until then, since it may resume, or turn out to be a row of a block.
+- A new block is confirmed by the numbers of its third row since that row last stopped.
+- The hit rate is the share of predicted next values that came while they were still predicted,
+  leaving out those that still may.
 - Assignment is greedy. Three numbers that line up by chance start a candidate, even if each was the
   first of its own sweep. Those sweeps then begin one number late, and the three stay strays.
 - If several candidates expect a number, one that predicts gets it, and then the one that had a
