@@ -105,5 +105,7 @@ The proofs stop at these limits:
 - The order of predictions that are equally far ahead.
 - That each share is the right fraction, and the hits and wasted predictions in `untangle`'s report.
 - The text of a description.
+- That a new program can add the package with no error, and that the example above prints what it
+  shows.
 
 The tests include a comparison with a slow model on generated streams.
