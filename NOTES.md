@@ -27,6 +27,8 @@ None.
 - A new candidate only replaces one that has missed and isn't predicting. If there's none, its
   numbers stay strays. The one that has waited longest goes, but those that are too short to be
   sweeps go first while they hold more than half of the places.
+- A sweep is abandoned once it has waited 3 times as long as it lasted, plus 3 times `row_pause`.
+  Short candidates then no longer go before it.
 - A sweep never skips a value. After a gap, the rest is a new sweep.
 - Two equal runs stay two sweeps, and rows of two numbers come out as two interleaved runs.
 - A block's last row may be short.

@@ -64,6 +64,7 @@ demo/main.stet is a longer example.
 | `confirmations` | 2 | How many expected numbers have to follow the first three. A sweep that has stopped needs this many again. |
 | `patience` | 24 | A sweep misses each time that this many numbers go by without the one it expects. |
 | `max_misses` | 3 | It stops predicting after this many misses in a row. |
+| `row_pause` | 1000 | How many numbers may go by between a block's first rows, when short candidates want their places. The higher it is, the longer a sweep that has really ended can keep those out. |
 
 With the defaults, a number takes about 10 to 35 ns in a long sweep, and 170 ns if it's
 random. bench/main.stet measures that.

@@ -193,6 +193,13 @@ pub fn Candidate.may_be_replaced(self, now: Size, options: Options) -> Bool {
   @wait(now) >= options.patience and not @is_predicting(now, options)
 }
 
+// Whether it has waited too long to be kept as a block's first row. Two more rows, and the pauses
+// before them, would have gone by with time for another.
+pub fn Candidate.is_abandoned(self, now: Size, options: Options) -> Bool {
+  span = @sweep.last_position - @sweep.first_position + 1
+  @wait(now) >= 3 * (span + options.row_pause)
+}
+
 // If several candidates expect a number, the highest takes it. One that predicts comes first, so
 // that a chance candidate can't break a sweep, and then the one that had a number most recently.
 pub fn Candidate.priority(self, now: Size, options: Options) -> (Bool, Size) {

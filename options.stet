@@ -18,4 +18,7 @@ pub data Options {
   patience: Positive = 24,
   // A sweep stops predicting after this many misses in a row.
   max_misses: Positive = 3,
+  // How many numbers may go by between a block's first rows, when short candidates want their
+  // places. The higher it is, the longer a sweep that has really ended can keep those out.
+  row_pause: Size = 1000,
 }

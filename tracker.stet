@@ -474,8 +474,8 @@ fn Tracker.settle(
 //
 // Of the candidates that may be replaced, it picks the one that has waited longest. Short ones go
 // first while they hold most of the places, or those that noise starts would push out a block's
-// first rows. They don't always go first, since old sweeps would then leave no room for narrow
-// rows.
+// first rows. They don't always go first, and never ahead of an older sweep that's abandoned, since
+// old sweeps would then leave no room for narrow rows.
 fn Tracker.make_room(edit self) -> Sweep? {
   proved require @now < Size.largest()
   claim @has_same_stream(old self) and @has_finished(old self, result)
@@ -488,7 +488,7 @@ fn Tracker.make_room(edit self) -> Sweep? {
   now = @now + 1
   is_crowded = 2 * @candidates.count(each => not each.is_sweep(@options)) > @candidates.size
   index = try @candidates.find_max_by(each => {
-    goes_first = is_crowded and not each.is_sweep(@options)
+    goes_first = is_crowded and (not each.is_sweep(@options) or each.is_abandoned(now, @options))
     (each.may_be_replaced(now, @options), goes_first, each.wait(now))
   })
 

@@ -57,6 +57,11 @@ fn predicts(group: Group, options: Options) -> Bool {
     and group.next() is not none
 }
 
+fn is_abandoned(group: Group, options: Options) -> Bool {
+  lasted = group.last_position() - group.members[0].position + 1
+  group.waited / 3 - lasted >= options.row_pause
+}
+
 fn Model.push(edit self, number: Int) {
   seen = Seen { position: @count, number }
   @count += 1
@@ -101,9 +106,9 @@ fn Model.start(edit self, third: Seen) -> Bool {
 
 fn Model.make_room(edit self) -> Bool {
   idle = @groups.filter(group => group.misses > 0 and not predicts(group, @options))
-  short = idle.filter(group => not is_sweep(group, @options))
+  spare = idle.filter(group => not is_sweep(group, @options) or is_abandoned(group, @options))
   short_count = @groups.count(group => not is_sweep(group, @options))
-  choices = if short_count > @groups.size / 2 and not short.is_empty() { short } else { idle }
+  choices = if short_count > @groups.size / 2 and not spare.is_empty() { spare } else { idle }
   loser = choices.max_by(group => group.waited) else return false
   if is_sweep(loser, @options) { @finished.push(loser.numbers()) }
   @groups.retain(group => group != loser)

@@ -12,6 +12,7 @@ pub fn any_options(edit rng: random.Rng) -> Options {
     confirmations: rng.below(5),
     patience: 1 + rng.below(5),
     max_misses: 1 + rng.below(3),
+    row_pause: [0, 3, 20, 1000][rng.below(4)],
   }
 }
 
