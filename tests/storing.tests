@@ -1,7 +1,8 @@
 // A caller can't give the package's types a format, so these use only what the package offers.
 
+import bytes { Bytes }
 import json { Json }
-import strides { Pattern, untangle }
+import strides { Options, Pattern, Stats, untangle }
 import ./helpers { repeat, run }
 
 data Trace { name: Text, patterns: List<Pattern> }
@@ -11,4 +12,12 @@ test "a caller's own record can keep a description as JSON" {
   numbers = repeat(run(0, 1, 4), 100, 3)
   trace = Trace { name: "tile", patterns: untangle(numbers).sweeps.map(sweep => sweep.pattern) }
   expect json.decode<Trace>(json.encode(trace)).patterns.map(each => each.expand()) == [numbers]
+}
+
+data Kept { pattern: Pattern, options: Options, stats: Stats }
+Kept is Json, Bytes
+
+test "all the plain data reads back as it was written" (kept: Kept) {
+  expect json.decode<Kept>(json.encode(kept)) == kept
+  expect bytes.try_decode<Kept>(bytes.encode(kept)) == kept
 }
