@@ -39,7 +39,7 @@ demo/main.stet is a longer example.
 | `tracker.finish()` | Ends the stream, and returns those sweeps. |
 | `untangle(numbers, options)` | Does a whole stream at once, and also says which sweep each number is in. |
 | `sweep.expand()` | The sweep's numbers, in order. |
-| `sweep.pattern` | Its description, as plain data that you can store and rebuild: `start`, `stride`, `size` and `nesting`. It has `expand()` too, and `at(index)`. |
+| `sweep.pattern` | Its description, as plain data that you can rebuild, or store as JSON or bytes: `start`, `stride`, `size` and `nesting`. It has `expand()` too, and `at(index)`. |
 
 ## How it decides
 - A number goes to a candidate that expects it. Otherwise, if it's evenly spaced with two recent

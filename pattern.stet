@@ -1,5 +1,8 @@
 // The compact description of a sweep's numbers, and how to get them back from it.
 
+import bytes { Bytes }
+import json { Json }
+
 pub type Positive = Int where it >= 1
 
 // One level of nesting. After every `size` numbers the pattern starts over, `offset` further on.
@@ -8,6 +11,9 @@ pub data Rows { size: Positive, offset: Int }
 // Describes `size` numbers, which begin at `start` and are `stride` apart within a row. `nesting`
 // is empty for a plain run, and otherwise has the innermost rows first. The last row may be short.
 pub data Pattern { start: Int, stride: Int, size: Size, nesting: List<Rows> = [] }
+
+// A type that's Shown needs this line even inside a caller's record, and a caller can't add it.
+Pattern is Json, Bytes
 
 // How far the number at an index is from the start. This is what a pattern means.
 pub spec fn distance(stride: Int, nesting: [Rows], index: Int) -> Int {

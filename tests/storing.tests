@@ -21,3 +21,10 @@ test "all the plain data reads back as it was written" (kept: Kept) {
   expect json.decode<Kept>(json.encode(kept)) == kept
   expect bytes.try_decode<Kept>(bytes.encode(kept)) == kept
 }
+
+test "a pattern is written as its parts, and rows of no numbers aren't read" {
+  pattern = untangle(repeat(run(0, 1, 4), 100, 3)).sweeps[0].pattern
+  text = json.encode(pattern)
+  expect text == `{"start":0,"stride":1,"size":12,"nesting":[{"size":4,"offset":100}]}`
+  expect json.try_decode<Pattern>(text.replace(`"size":4`, `"size":0`)) is none
+}
