@@ -87,8 +87,11 @@ With any numbers and options:
 - A prediction is counted whenever the sweep that took a number goes on to predict. The wasted ones
   are those that neither came true nor are still waiting, and their count never falls. No count in
   a tracker's stats is negative, and both shares are from 0 to 1.
-- A number that a candidate expects always goes to a candidate, and the search among the recent
-  strays never overlooks two that line up with a new number.
+- A number that a candidate expects always goes to a candidate. So does one that lines up with two
+  strays that the tracker still holds, if a place is free, or its candidate has missed and isn't
+  predicting.
+- `push` finishes a sweep only when every place is taken, and only one that has missed and isn't
+  predicting.
 - A tracker holds no more candidates and strays than the options allow, and no description has more
   than 34 levels of `nesting`.
 - `push`, `predictions`, `stats`, `open_sweeps`, `finish`, `untangle` and a sweep's `expand` always
@@ -101,8 +104,9 @@ The proofs stop at these limits:
 - Expanding a pattern that you've built yourself panics if its numbers don't fit in an Int.
 
 ## What's only tested
-- That sweeps and blocks are found at all, and how deep they nest with a given `max_candidates`.
-- Which of several candidates gets a number, which strays start one, and which loses its place.
+- That whole sweeps and blocks are found, and how deep they nest with a given `max_candidates`.
+- Which of several candidates gets a number, which strays are held and which of them start one.
+- Which candidate loses its place, and that sweeps which ended long ago don't keep new ones out.
 - The order of predictions that are equally far ahead.
 - That each share is the right fraction, and the hits and wasted predictions in `untangle`'s report.
 - The text of a description.

@@ -187,9 +187,19 @@ pub spec fn Candidate.predicts_at(
     and number == @sweep.pattern.exact_at(@size() + step)
 }
 
+// Whether it has missed, and has stopped or has nothing that it's trusted to predict.
+pub spec fn Candidate.is_idle(self, now: Int, options: Options) -> Bool {
+  (now - @sweep.last_position - 1) / options.patience >= 1
+    and (stops_between(@sweep.last_position, now, options)
+      or @confirmations() < options.confirmations
+      or @expected is none)
+}
+
 // Whether a new candidate may have its place. If one that's doing well could lose it, too many
 // sweeps at once would push each other out, and none would be followed.
 pub fn Candidate.may_be_replaced(self, now: Size, options: Options) -> Bool {
+  claim result == @is_idle(now, options)
+
   @wait(now) >= options.patience and not @is_predicting(now, options)
 }
 

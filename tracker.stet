@@ -106,6 +106,19 @@ spec fn Tracker.has_finished(self, earlier: Tracker, sweep: Sweep?) -> Bool {
   identical(@finished, if sweep is some(one) { earlier.finished + [one] } else { earlier.finished })
 }
 
+// Whether the next number could start a candidate, in a free place or in another's.
+spec fn Tracker.has_room(self) -> Bool {
+  @candidates.size < @options.max_candidates
+    or any each in @candidates { each.is_idle(@now + 1, @options) }
+}
+
+// Whether every place is taken, and a sweep is idle once the next number has gone by.
+spec fn Tracker.may_finish(self, sweep: Sweep) -> Bool {
+  @candidates.size == @options.max_candidates and any each in @candidates {
+    each.id() == sweep.first_position and each.is_idle(@now + 1, @options)
+  }
+}
+
 // Whether this has had one more number than an earlier state, and has finished no more sweeps.
 spec fn Tracker.has_taken(self, earlier: Tracker, number: Int, is_hit: Bool) -> Bool {
   @stream == earlier.stream + [number]
@@ -182,6 +195,16 @@ pub fn Tracker.push(edit self, number: Int) -> Outcome {
 
   // A number that a candidate expects is never left as a stray.
   claim if (old @candidates).any(each => each.expected == number) { result.candidate is not none }
+
+  // Nor is one that lines up with two recent strays, if there's a place for the three.
+  claim every line: Line {
+    if line.leads_to(old @strays, number) and (old self).has_room() { result.candidate is not none }
+  }
+
+  // A sweep is only finished when its place is needed, and never while it predicts.
+  claim if result.finished is some(sweep) {
+    result.candidate is not none and (old self).may_finish(sweep)
+  }
 
   // The caller gets each sweep that's finished.
   claim @has_finished(old self, result.finished)
@@ -481,6 +504,8 @@ fn Tracker.make_room(edit self) -> Sweep? {
   claim @has_same_stream(old self) and @has_finished(old self, result)
   claim @ids == old @ids and @strays == old @strays and @prediction_count == old @prediction_count
   claim result is none or @candidates.size < @options.max_candidates
+  claim (@candidates.size < @options.max_candidates) == (old self).has_room()
+  claim if result is some(sweep) { (old self).may_finish(sweep) }
 
   if @candidates.size < @options.max_candidates { return none }
 
