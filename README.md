@@ -73,11 +73,13 @@ random. bench/main.stet measures that.
 With any numbers and options:
 - Each number is in exactly one place: a sweep, a candidate or the strays. The counts of numbers in
   sweeps and of strays add up to the numbers passed in, and each finished sweep is handed to you.
+  The count in sweeps never falls.
 - Expanding a sweep gives exactly the numbers that it took, in the order that they came. Those are
   just the numbers that `push` told you have its id, once you've followed what was `absorbed`.
 - `open_sweeps` and `finish` return every unfinished sweep once, in the order that they began.
 - `untangle` assigns each number to one sweep or to none. Each sweep expands to exactly the numbers
   assigned to it, in order, and the report's counts of numbers and strays agree with its sweeps.
+  Each has at least 3 + `confirmations` numbers.
 - A sweep predicts exactly when it has had enough confirmations since it last stopped, has missed
   fewer than `max_misses` times in a row, and its next value fits in an Int. That goes for a new
   block too.

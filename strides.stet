@@ -44,6 +44,9 @@ pub fn untangle(numbers: [Int], options: Options = Options {}) -> Report {
   // Each number is assigned to one of the sweeps or to none, and each sweep describes just its own.
   claim are_exact(result.assignments, result.sweeps, numbers) and in_starting_order(result.sweeps)
 
+  // None of them is too short, by the caller's options.
+  claim every each in result.sweeps { each.pattern.size >= 3 + options.confirmations }
+
   // The counts agree with that.
   claim result.stats.numbers == numbers.size
   claim result.stats.in_sweeps == result.sweeps.sum(each => each.pattern.size)

@@ -66,14 +66,23 @@ pub type Tracker {
   claim every each in @candidates { each.sweep.last_position < @now }
   // No candidate is credited with numbers that came before it last stopped, even a new block.
   claim every each in @candidates { each.has_true_streak(@options) }
+  // Only a candidate that was long enough is ever handed over as a sweep.
+  claim every sweep in @finished { sweep.pattern.size >= 3 + @options.confirmations }
   // All of that is by the caller's options, and a prediction that was wasted stays wasted.
   claim every method {
     @options == old @options and @wasted() >= (old self).wasted()
   }
+  // A sweep's numbers are never written off as strays.
+  claim every method { @in_sweeps() >= (old self).in_sweeps() }
 
 // The sweeps that are still being followed.
 spec fn Tracker.unfinished(self) -> [Sweep] {
   @candidates.filter(each => each.is_sweep(@options)).map(each => each.sweep)
+}
+
+// How many numbers are in sweeps, whether or not those are finished.
+spec fn Tracker.in_sweeps(self) -> Int {
+  @finished_count + @candidates.sum(each => if each.is_sweep(@options) { each.size() } else { 0 })
 }
 
 // How many predictions neither came true nor are still waiting.
@@ -351,6 +360,7 @@ pub fn Tracker.stats(self) -> Stats {
   claim never panics
   claim terminates
   claim result.numbers == @stream.size and result.in_sweeps + result.strays == result.numbers
+  claim result.in_sweeps == @in_sweeps()
   claim result.hits == @hit_count and result.wasted == @wasted()
   claim result.in_sweeps >= 0 and result.strays >= 0
   claim result.hits >= 0 and result.wasted >= 0 and result.hits + result.wasted <= result.numbers
