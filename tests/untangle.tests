@@ -1,5 +1,7 @@
-import strides { Options, Stats, untangle }
-import ./helpers { repeat, run }
+import random
+import strides { Options, Stats, Tracker, untangle }
+import ./helpers { push_all, repeat, run }
+import ./streams { any_options, any_stream }
 
 test "a report says which sweep each number is in" {
   report = untangle([10, 500, 20, 499, 30, 7777, 498, 40, 497, 50, 496, 60])
@@ -26,4 +28,17 @@ test "sweeps are reported in the order that they began, and not as they were fin
 test "an empty stream has an empty report" {
   report = untangle([])
   expect report.sweeps.is_empty() and report.assignments.is_empty()
+}
+
+test "a report has the sweeps and counts of a tracker with the same options" (seed: u64) {
+  var rng = random.new(seed)
+  options = any_options(edit rng)
+  numbers = any_stream(edit rng)
+  var tracker = Tracker(options)
+  finished = push_all(edit tracker, numbers)
+  sweeps = finished + tracker.finish()
+
+  report = untangle(numbers, options)
+  expect report.sweeps == sweeps.sorted_by(sweep => sweep.first_position)
+  expect report.stats == tracker.stats()
 }

@@ -1,0 +1,47 @@
+// Hides known sweeps in a stream, and checks that README.md's advice on options finds them. The
+// slow model can't show that, since it follows the same rules as the tracker.
+
+import random
+import strides { Options, untangle }
+import ./helpers { interleave, repeat, run }
+
+// Numbers that are this far apart don't line up by chance.
+fn far_off(edit rng: random.Rng) -> Int { rng.below(1 << 50) - (1 << 49) }
+
+fn any_block(edit rng: random.Rng, depth: Size) -> List<Int> {
+  // A plain run needs its confirmations, and a row doesn't.
+  width = if depth == 1 { 5 + rng.below(60) } else { 3 + rng.below(5) }
+  var numbers = run(far_off(edit rng), rng.below(19) - 9, width)
+  for _ in 1..depth {
+    numbers = repeat(numbers, far_off(edit rng), 3 + rng.below(3))
+  }
+
+  numbers
+}
+
+test "every block is found whole, given the places that its depth needs" (seed: u64) {
+  var rng = random.new(seed)
+  depths = List.filled_by(1 + rng.below(6), _ => Size(1 + rng.below(3)))
+  blocks = depths.map(depth => any_block(edit rng, depth))
+  strays = List.filled_by(rng.below(100), _ => far_off(edit rng))
+  options = Options {
+    max_candidates: depths.sum(depth => 2 * depth - 1),
+    recent_strays: 2 * (blocks.size + 1),
+  }
+
+  report = untangle(interleave(blocks + [copy strays]), options)
+  expect report.sweeps.map(sweep => sweep.expand()) == blocks
+  expect report.stats.strays == strays.size
+}
+
+test "of more runs than there are places, those that have one are followed to the end" (seed: u64) {
+  var rng = random.new(seed)
+  count = 1 + rng.below(100)
+  places = 1 + rng.below(count)
+  runs = List.filled_by(count, _ => run(far_off(edit rng), 8, 12))
+  options = Options { max_candidates: places, recent_strays: 2 * count, patience: count }
+
+  report = untangle(interleave(runs), options)
+  expect report.sweeps.map(sweep => sweep.expand()) == runs[..places]
+  expect report.stats.hits == 7 * places
+}
