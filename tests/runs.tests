@@ -70,3 +70,10 @@ test "nothing carries over from a finished stream but the counts" {
   expect tracker.push(5) == Outcome {} and tracker.push(120) == Outcome {}
   expect tracker.stats() == Stats { numbers: 9, in_sweeps: 5, strays: 4, hits: 0, wasted: 1 }
 }
+
+test "sweeps are equal only if both their numbers and their positions are" {
+  sweeps = tracker_after(run(0, 1, 5)).open_sweeps()
+  expect sweeps == tracker_after(run(0, 1, 5)).open_sweeps()
+  other = each(run(1, 1, 5), [77] + run(0, 1, 5), [0, 1, 2, 3, 77, 4])
+  expect tracker_after(other).open_sweeps() is [found] and [copy found] != sweeps
+}
