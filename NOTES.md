@@ -22,6 +22,7 @@ None.
   leaving out those that still may.
 - Assignment is greedy. Three numbers that line up by chance start a candidate, even if each was the
   first of its own sweep. Those sweeps then begin one number late, and the three stay strays.
+  But runs that have one stride, start evenly spaced and take strict turns come out as one block.
 - If several candidates expect a number, one that predicts gets it, and then the one that had a
   number most recently.
 - A new candidate only replaces one that has missed and isn't predicting. If there's none, its

@@ -39,35 +39,42 @@ demo/main.stet is a longer example.
 | `tracker.finish()` | Ends the stream, and returns those sweeps. |
 | `untangle(numbers, options)` | Does a whole stream at once, and also says which sweep each number is in. |
 | `sweep.expand()` | The sweep's numbers, in order. |
-| `sweep.pattern` | Its description, as plain data that you can rebuild, or store as JSON or bytes: `start`, `stride`, `size` and `nesting`. It has `expand()` too, and `at(index)`. |
+| `sweep.pattern` | Its description, as plain data that you can rebuild, or store as JSON or bytes: `start`, `stride`, `size` and `nesting`. It has `expand()` too, and `at(index)` for an index of 0 or more. |
 
 ## How it decides
 - A number goes to a candidate that expects it. Otherwise, if it's evenly spaced with two recent
   strays, the three start a candidate. Otherwise it's a stray. A stride may be negative or 0.
-- A candidate counts as a sweep, and predicts, once it has been confirmed. Until then its numbers
-  count as strays, and they stay strays if it never is.
+- A candidate counts as a sweep once it has 3 + `confirmations` numbers. Until then its numbers
+  count as strays, and they stay strays if it never does. It predicts once it has been confirmed
+  since it last stopped.
 - Three equal runs, one after another at a steady offset, become the rows of a block. Three equal
-  blocks nest in the same way. A row needs at least three numbers.
+  blocks nest in the same way. A row needs at least three numbers. Rows that overlap, such as 0 to 7
+  and then 4 to 11, often come out as interleaved runs instead, since the first row expects the 8.
 - `max_candidates` limits the depth, since two rows of each level hold places while they wait for a
   third. Counting a plain run as 1 deep, a block that's d deep needs 2d - 1 places, beside those
   that other sweeps hold. So the default reaches 8 deep. A deeper one comes out as several sweeps:
   one that's 12 deep, with three of everything, as 81 that are 8 deep. With 23 places it's one.
 - A new block is confirmed by the numbers of its third row, apart from any that came before that
   row last stopped.
-- The hit rate is the share of predicted next values that came before their sweep stopped or was
-  finished. It leaves out those that still may, and values further ahead.
+- The hit rate is the share of predicted next values that came before their sweep stopped, was
+  finished or became a row of a block. It leaves out those that still may, and values further ahead.
+- `random_share()` is the share of strays. Noise with very few distinct values has almost none,
+  since each value makes a sweep of stride 0. And with more sweeps at once than the options allow
+  for, it can be 1, as it is by default for 8 blocks with rows of 4 that take turns.
 
 | Option | Default | Meaning |
 |-|-|-|
 | `max_candidates` | 16 | How many progressions are followed at once. For blocks that are d deep, use at least 2d - 1. |
 | `recent_strays` | 64 | How many of the latest strays may start one. For n sweeps that take turns, use at least 2n. |
 | `confirmations` | 2 | How many expected numbers have to follow the first three. A sweep that has stopped needs this many again. |
-| `patience` | 24 | A sweep misses each time that this many numbers go by without the one it expects. |
+| `patience` | 24 | A sweep misses each time that this many numbers go by without the one it expects. For n sweeps that take turns, use at least n. |
 | `max_misses` | 3 | It stops predicting after this many misses in a row. |
 | `row_pause` | 1000 | How many numbers may go by between a block's first rows, when short candidates want their places. The higher it is, the longer a sweep that has really ended can keep those out. |
 
 With the defaults, a number takes about 10 to 35 ns in a long sweep, and 170 ns if it's
-random. bench/main.stet measures that.
+random. bench/main.stet measures that. Large options cost much more: a random number takes about
+2 µs with 256 `recent_strays` and 100 µs with 1,024, and short runs of equal size take about 17 µs a
+number with 256 `max_candidates`.
 
 ## What's proved
 With any numbers and options:
@@ -100,10 +107,12 @@ With any numbers and options:
   end, and no integer makes them panic.
 
 The proofs stop at these limits:
-- A tracker takes 2^56 numbers in all, which is over 20 years' worth, and `push` then panics.
+- A tracker takes 2^56 numbers in all, which is over 20 years' worth, and `push` then panics. So
+  a program that says `must not panic` can't use a tracker. `must only panic explicitly` works.
 - They don't cover running out of memory or time. What `expand` and `predictions` take grows with
-  the sweep's size and with `ahead`.
-- Expanding a pattern that you've built yourself panics if its numbers don't fit in an Int.
+  the sweep's size and with `ahead`, even for a sweep that only repeats the same values.
+- Expanding a pattern that you've built or read yourself panics if its numbers don't fit in an Int.
+  `at` returns none instead.
 
 ## What's only tested
 - That whole sweeps and blocks are found, and how deep they nest with a given `max_candidates`.
@@ -111,8 +120,9 @@ The proofs stop at these limits:
 - Which candidate loses its place, and that sweeps which ended long ago don't keep new ones out.
 - The order of predictions that are equally far ahead.
 - That each share is the right fraction, and the hits and wasted predictions in `untangle`'s report.
-- The text of a description.
+- The text of a description, that a pattern reads back as it was stored, and `==` on sweeps.
 - That a new program can add the package with no error, and that the example above prints what it
   shows.
 
-The tests include a comparison with a slow model on generated streams.
+The tests include a comparison with a slow model on generated streams, and a search for sweeps that
+were hidden in one.

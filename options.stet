@@ -3,7 +3,7 @@ import ./pattern { Positive }
 // It takes two strays and a new number to start a progression.
 pub type StrayCount = Int where it >= 2
 
-// How a tracker behaves. The defaults suit up to 16 sweeps at a time, or one that's 8 deep.
+// How a tracker behaves. The defaults suit 16 plain runs at a time, 5 blocks, or one that's 8 deep.
 pub data Options {
   // How many progressions are followed at once. This also limits nesting: counting a plain run as 1
   // deep, it takes 2d - 1 places to find a block that's d deep.
@@ -14,7 +14,8 @@ pub data Options {
   // How many expected numbers have to follow a candidate's first three before it counts as a sweep
   // and predicts. A sweep that has stopped needs this many again.
   confirmations: Size = 2,
-  // A candidate misses each time that this many numbers go by without the one that it expects.
+  // A candidate misses each time that this many numbers go by without the one that it expects. For
+  // n sweeps that take turns, use at least n.
   patience: Positive = 24,
   // A sweep stops predicting after this many misses in a row.
   max_misses: Positive = 3,

@@ -6,7 +6,7 @@ pub data Stats {
   strays: Int,
   // The next values that sweeps predicted, and that came while they were still predicted.
   hits: Int,
-  // Those that hadn't come when their sweep stopped or was finished.
+  // Those that hadn't come when their sweep stopped, was finished or became a row of a block.
   wasted: Int,
 }
 

@@ -106,3 +106,14 @@ test "a block may span the Ints" {
   expect tracker.open_sweeps().map(sweep => sweep.expand()) == [numbers]
   expect tracker.predictions(3).is_empty()
 }
+
+test "overlapping rows come out as runs, if the first row takes the second's numbers" {
+  expect patterns_in(repeat(run(0, 1, 8), 4, 10)).map(pattern => pattern.expand())
+    == [run(0, 1, 44), run(4, 1, 36)]
+}
+
+test "evenly spaced runs that take strict turns are one block" {
+  numbers = interleave([run(0, 1, 9), run(1000, 1, 9), run(2000, 1, 9)])
+  expect patterns_in(numbers)
+    == [Pattern { start: 0, stride: 1000, size: 27, nesting: [Rows { size: 3, offset: 1 }] }]
+}

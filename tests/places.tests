@@ -28,6 +28,12 @@ test "what came long ago makes no difference to what's found now" (seed: u64) {
   expect used.stats.hits == untangle(past, options).stats.hits + fresh.stats.hits
 }
 
+test "narrow blocks that take turns are all strays if there are too few places for them" {
+  numbers = interleave(noise(8).map(start => repeat(run(1000 * start, 1, 4), 1000, 50)))
+  expect untangle(numbers).stats.random_share() == 1.0
+  expect untangle(numbers, Options { max_candidates: 24 }).stats.random_share() == 0.0
+}
+
 test "short candidates go before a sweep until it's abandoned" {
   // The run lasts for 6 numbers, so it's abandoned once 3 * (6 + 20) have gone by.
   (row_pause, waited, is_finished) =

@@ -1,3 +1,4 @@
+import random
 import strides { Options, Outcome, Pattern, Stats, Tracker }
 import ./helpers { interleave, noise, patterns_in, push_all, run, tracker_after }
 
@@ -76,4 +77,10 @@ test "sweeps are equal only if both their numbers and their positions are" {
   expect sweeps == tracker_after(run(0, 1, 5)).open_sweeps()
   other = each(run(1, 1, 5), [77] + run(0, 1, 5), [0, 1, 2, 3, 77, 4])
   expect tracker_after(other).open_sweeps() is [found] and [copy found] != sweeps
+}
+
+test "noise with few distinct values leaves almost no strays" {
+  var rng = random.new(1)
+  stats = tracker_after(List.filled_by(10_000, _ => rng.below(4))).stats()
+  expect stats.strays < 100
 }
