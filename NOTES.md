@@ -1,7 +1,24 @@
 # Notes
 
 ## Open questions about the spec
-None.
+1. Should rows that overlap be a block? 0 to 7, 4 to 11, 8 to 15 and so on are equal runs at a
+   steady offset, but come out as two interleaved runs, because the first row expects the 8. The
+   runs are exact, and are predicted about as well. To get a block, the tracker would have to take
+   numbers back from a sweep after `push` has said where they went.
+2. Should noise with few distinct values look random? Random digits come out as 0% random with a hit
+   rate near 100%, since each digit is a sweep of stride 0 and all ten are predicted. Refusing a
+   stride of 0 would also lose a page that really is read over and over.
+3. Should too many sweeps at once still give a partial answer? By default, 33 runs or 8 blocks with
+   rows of 4 that take turns come out as 100% random, though 32 runs give 16 sweeps, and 7 blocks
+   are all found. Larger options find them. The alternative is to keep or replace strays and
+   candidates at random, so that some get through.
+4. Is 1,000 the right default for `row_pause`? Sweeps that have ended can hold up to half of the
+   places for 3 times as long as they lasted plus 3,000 numbers, and many narrow blocks may be
+   missed until then. A lower one would split blocks whose rows come far apart among dense noise.
+5. Do windows of over a few hundred strays or candidates matter? The spec says "a few", so both are
+   searched plainly, at the cost that README.md gives. An index would cost more state and proof.
+6. Should the package suit a program that says `must not panic`? Then `push` would have to fail
+   after 2^56 numbers, and `expand` for a pattern that doesn't fit, and callers would handle both.
 
 ## Rules that must always hold
 1. Every number that I pass in is counted once: in one sweep, or as a stray.
