@@ -97,10 +97,9 @@ With any numbers and options:
   are those that neither came true nor are still waiting, and their count never falls. No count in
   a tracker's stats is negative, and both shares are from 0 to 1.
 - A number that a candidate expects always goes to a candidate. So does one that lines up with two
-  strays that the tracker still holds, if a place is free, or its candidate has missed and isn't
-  predicting.
-- `push` finishes a sweep only when every place is taken, and only one that has missed and isn't
-  predicting.
+  strays that the tracker still holds, if a place is free or some candidate is idle. That's one
+  that has missed and isn't predicting, once the new number has gone by too.
+- `push` finishes a sweep only when every place is taken, and only one that's idle.
 - A tracker holds no more candidates and strays than the options allow, and no description has more
   than 34 levels of `nesting`.
 - `push`, `predictions`, `stats`, `open_sweeps`, `finish`, `untangle` and a sweep's `expand` always

@@ -210,7 +210,7 @@ pub fn Tracker.push(edit self, number: Int) -> Outcome {
     if line.leads_to(old @strays, number) and (old self).has_room() { result.candidate is not none }
   }
 
-  // A sweep is only finished when its place is needed, and never while it predicts.
+  // A sweep is only finished when its place is needed, and only if it's idle by then.
   claim if result.finished is some(sweep) {
     result.candidate is not none and (old self).may_finish(sweep)
   }
