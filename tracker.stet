@@ -428,6 +428,10 @@ fn Tracker.extend(edit self, index: Size, number: Int) -> Bool {
   edit chosen = @candidates[index]
   is_hit = chosen.is_predicting(@now, @options)
   chosen.confirm(Entry { position: @now, number }, @options)
+
+  // No candidate starts to predict just because a number goes by.
+  prove @candidates.count(each => each.is_predicting(@now + 1, @options))
+    <= @candidates.count(each => each.is_predicting(@now, @options))
   @now += 1
   @stream = proof_only(@stream + [number])
   if is_hit { @hit_count += 1 }
