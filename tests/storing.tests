@@ -1,6 +1,7 @@
 // A caller can't give the package's types a format, so these use only what the package offers.
 
 import bytes { Bytes }
+import codec
 import json { Json }
 import strides { Options, Pattern, Stats, untangle }
 import ./helpers { repeat, run }
@@ -27,4 +28,25 @@ test "a pattern is written as its parts, and rows of no numbers aren't read" {
   text = json.encode(pattern)
   expect text == `{"start":0,"stride":1,"size":12,"nesting":[{"size":4,"offset":100}]}`
   expect json.try_decode<Pattern>(text.replace(`"size":4`, `"size":0`)) is none
+}
+
+// These were written by the package before it had gaps.
+const first_json = `{"start":0,"stride":1,"size":12,"nesting":[{"size":4,"offset":100}]}`
+const first_bytes = "84f46121730482fcfa0001a10202c7fcfa1864040c"
+const first_option_bytes = "818d83868d647c655c6de3889d9886a819e803100207184003"
+
+fn from_hex(text: Str) -> List<u8> { codec.from_hex(text) else panic("it's hex") }
+
+test "a description that the first release stored reads back" {
+  stored =
+    each(json.try_decode<Pattern>(first_json), bytes.try_decode<Pattern>(from_hex(first_bytes)))
+  pattern = stored else panic("it reads back")
+  expect pattern.expand() == run(0, 1, 4) + run(100, 1, 4) + run(200, 1, 4)
+}
+
+data Setup { options: Options }
+Setup is Bytes
+
+test "options that the first release stored read back" {
+  expect bytes.try_decode<Setup>(from_hex(first_option_bytes))?.options == Options { patience: 7 }
 }
