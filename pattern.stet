@@ -2,29 +2,36 @@
 
 import bytes { Bytes }
 import json { Json }
+import ./gaps { Gaps, longest_gap, skipped_before }
 
 pub type Positive = Int where it >= 1
 
-// One level of nesting. After every `size` numbers the pattern starts over, `offset` further on.
+// One level of nesting. After every `size` values, counting skipped ones, the pattern starts over,
+// `offset` further on.
 pub data Rows { size: Positive, offset: Int }
 
 // Describes `size` numbers, which begin at `start` and are `stride` apart within a row. `nesting`
 // is empty for a plain run, and otherwise has the innermost rows first. The last row may be short.
-pub data Pattern { start: Int, stride: Int, size: Size, nesting: List<Rows> = [] }
+// The values in `gaps` aren't among those numbers.
+pub data Pattern { start: Int, stride: Int, size: Size, nesting: List<Rows> = [], gaps: Gaps = [] }
 
 // A type that's Shown needs this line even inside a caller's record, and a caller can't add it.
 Pattern is Json, Bytes
 
-// How far the number at an index is from the start. This is what a pattern means.
-pub spec fn distance(stride: Int, nesting: [Rows], index: Int) -> Int {
-  rows = nesting.last() else return index * stride
+// How far the value in a slot is from the start. This is what a pattern means.
+pub spec fn distance(stride: Int, nesting: [Rows], slot: Int) -> Int {
+  rows = nesting.last() else return slot * stride
   inner = nesting[..nesting.size - 1]
-  (index / rows.size) * rows.offset + distance(stride, inner, index % rows.size)
+  (slot / rows.size) * rows.offset + distance(stride, inner, slot % rows.size)
 }
 
-pub spec fn Pattern.exact_at(self, index: Int) -> Int {
-  @start + distance(@stride, @nesting, index)
+pub spec fn Pattern.exact_value(self, slot: Int) -> Int {
+  @start + distance(@stride, @nesting, slot)
 }
+
+pub spec fn Pattern.slot_of(self, index: Int) -> Int { index + skipped_before(@gaps, index) }
+
+pub spec fn Pattern.exact_at(self, index: Int) -> Int { @exact_value(@slot_of(index)) }
 
 pub spec fn Pattern.fits_at(self, index: Int) -> Bool {
   Int.min_value() <= @exact_at(index) <= Int.max_value()
@@ -35,8 +42,28 @@ pub spec fn Pattern.goes_on_for(self, count: Int) -> Bool {
   every index in @size..@size + count { @fits_at(index) }
 }
 
-// Returns the number at an index. Past the end, that's the number which would come if the pattern
-// went on. It's none if the number doesn't fit in an Int.
+// Returns the value in a slot, or none if it doesn't fit in an Int. The gaps can put the slot of a
+// large index beyond Int's range.
+internal fn Pattern.value(self, slot: u64) -> Int? {
+  proved require slot <= Int.max_value() + longest_gap * Size.largest()
+  claim result == Int.of(@exact_value(slot))
+
+  // Two Ints can be further apart than an Int can say, so the sum is wider.
+  var number = i128(@start), rest = slot
+  for level, rows in reverse @nesting {
+    invariant 0 <= rest <= slot
+    invariant -(slot - rest) * (1 << 63) <= number - @start <= (slot - rest) * (1 << 63)
+    invariant number + distance(@stride, @nesting[..level], rest) == @exact_value(slot)
+
+    number += i128(rest / u64(rows.size)) * rows.offset
+    rest %= u64(rows.size)
+  }
+
+  Int.of(number + i128(rest) * @stride)
+}
+
+// Returns the number at an index, which leaves out skipped values. Past the end, that's the number
+// which would come if the pattern went on. It's none if the number doesn't fit in an Int.
 pub fn Pattern.at(self, index: Int) -> Int? {
   require index >= 0
   claim never panics
@@ -45,18 +72,8 @@ pub fn Pattern.at(self, index: Int) -> Int? {
     none => not @fits_at(index)
   }
 
-  // Two Ints can be further apart than an Int can say, so the sum is wider.
-  var number = i128(@start), rest = index
-  for level, rows in reverse @nesting {
-    invariant 0 <= rest <= index
-    invariant -(index - rest) * (1 << 63) <= number - @start <= (index - rest) * (1 << 63)
-    invariant number + distance(@stride, @nesting[..level], rest) == @exact_at(index)
-
-    number += i128(rest / rows.size) * rows.offset
-    rest %= rows.size
-  }
-
-  Int.of(number + i128(rest) * @stride)
+  skipped = @gaps.sum(gap => if gap.after <= index { gap.skipped } else { 0 })
+  @value(u64(index) + u64(skipped))
 }
 
 // Returns all the numbers, in order. It panics on a pattern that you've made yourself if one of
@@ -65,7 +82,33 @@ pub fn Pattern.expand(self) -> List<Int> {
   claim result.size == @size
   claim every index, number in result { number == @exact_at(index) }
 
-  List.filled_by(@size, index => @at(index) else panic("the pattern's numbers don't fit in an Int"))
+  var numbers = List<Int>(), passed = 0, skipped = 0
+  numbers.reserve(@size)
+  for index in 0..@size {
+    if @gaps.get(passed) is some(gap) and gap.after == index {
+      skipped += gap.skipped
+      passed += 1
+    }
+
+    number = @value(u64(index + skipped)) else panic("the pattern's numbers don't fit in an Int")
+    numbers.push(number)
+  }
+
+  numbers
+}
+
+// Returns the values in the gaps, in order. It panics on a pattern that you've made yourself if one
+// of them doesn't fit in an Int.
+pub fn Pattern.skipped_values(self) -> List<Int> {
+  var values = List<Int>()
+  for gap in @gaps {
+    for _ in 0..gap.skipped {
+      slot = u64(gap.after + values.size)
+      values.push(@value(slot) else panic("the pattern's skipped values don't fit in an Int"))
+    }
+  }
+
+  values
 }
 
 Pattern is Shown {
@@ -74,6 +117,11 @@ Pattern is Shown {
     for level, rows in @nesting {
       noun = if level == 0 { "rows" } else { "blocks" }
       text.add(", in {noun} of {rows.size} that start {rows.offset} apart")
+    }
+
+    skipped = @gaps.sum(gap => Int(gap.skipped))
+    if skipped > 0 {
+      text.add(", with {skipped.with_noun("value", "values")} skipped")
     }
 
     text

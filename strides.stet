@@ -6,6 +6,7 @@ pub module
 must only panic explicitly
 
 import ./assignments { are_exact, assign, assigning_by_id_is_exact, lead_to }
+import ./gaps
 import ./options
 import ./outcome
 import ./pattern
@@ -20,9 +21,12 @@ pub type Stats = stats.Stats
 pub type Sweep = sweep.Sweep
 pub type Pattern = pattern.Pattern
 pub type Rows = pattern.Rows
+pub type Gap = gaps.Gap
 
 // The ranges of some fields.
 pub type Positive = pattern.Positive
+pub type Gaps = gaps.Gaps
+pub type GapSize = gaps.GapSize
 pub type StrayCount = options.StrayCount
 
 // What a whole stream held.

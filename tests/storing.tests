@@ -26,8 +26,15 @@ test "all the plain data reads back as it was written" (kept: Kept) {
 test "a pattern is written as its parts, and rows of no numbers aren't read" {
   pattern = untangle(repeat(run(0, 1, 4), 100, 3)).sweeps[0].pattern
   text = json.encode(pattern)
-  expect text == `{"start":0,"stride":1,"size":12,"nesting":[{"size":4,"offset":100}]}`
+  expect text == `{"start":0,"stride":1,"size":12,"nesting":[{"size":4,"offset":100}],"gaps":[]}`
   expect json.try_decode<Pattern>(text.replace(`"size":4`, `"size":0`)) is none
+}
+
+test "gaps that are empty or out of order aren't read" {
+  text = `{"start":0,"stride":1,"size":4,"gaps":[{"after":2,"skipped":1},{"after":3,"skipped":5}]}`
+  expect json.decode<Pattern>(text).expand() == [0, 1, 3, 9]
+  (good, bad) = each((`:5`, `:0`), (`:5`, `:101`), (`:3`, `:2`), (`:3`, `:1`))
+  expect json.try_decode<Pattern>(text.replace(good, bad)) is none
 }
 
 // These were written by the package before it had gaps.
@@ -42,6 +49,7 @@ test "a description that the first release stored reads back" {
     each(json.try_decode<Pattern>(first_json), bytes.try_decode<Pattern>(from_hex(first_bytes)))
   pattern = stored else panic("it reads back")
   expect pattern.expand() == run(0, 1, 4) + run(100, 1, 4) + run(200, 1, 4)
+  expect pattern.gaps.is_empty()
 }
 
 data Setup { options: Options }
