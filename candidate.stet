@@ -1,68 +1,89 @@
 // A progression that's being followed, and the rules for how far to trust it.
 //
-// Here `now` is how many numbers the stream has had. Misses are worked out from it, so a candidate
-// only changes when it gets a number.
+// Here `now` is how many numbers the stream has had. Misses from waiting are worked out from it, so
+// a candidate only changes when it gets a number.
 
+import ./gaps { GapSize }
 import ./line { Entry }
-import ./options { Options }
-import ./sweep { Sweep, starting_size }
+import ./options { NonNegative, Options }
+import ./sweep { Arrival, Sweep, starting_size }
 
 pub type Candidate {
   pub readonly sweep: Sweep,
   // This is none if the next number wouldn't fit in an Int.
   pub readonly expected: Int?,
-  // How many of its numbers have come since it last stopped.
+  // How many of its numbers have come since it last stopped, apart from those that it skipped to.
   pub readonly streak: Size,
+  // How many misses in a row it had once it had taken its last number. Only a skip leaves any.
+  pub readonly misses: NonNegative,
 }
   claim @expected == Int.of(@sweep.pattern.exact_at(@sweep.pattern.size))
   claim @streak <= @sweep.pattern.size
 
-// Whether a sweep has missed too often, between its number at one position and a later position.
-pub spec fn stops_between(earlier: Int, later: Int, options: Options) -> Bool {
-  (later - earlier - 1) / options.patience >= options.max_misses
+// How often a sweep misses by waiting, between its number at one position and a later position.
+pub spec fn misses_between(earlier: Int, later: Int, options: Options) -> Int {
+  (later - earlier - 1).floor_div(options.patience)
 }
 
-// How many of a sweep's numbers have come since it last stopped. A pause counts even if it was
-// before the sweep was recognized, in its first three numbers or in a block's first three rows.
-pub spec fn streak_of(members: [Entry], options: Options) -> Int {
-  claim min(1, members.size) <= result <= members.size
-  claim every index in members.size - result + 1..members.size {
-    not stops_between(members[index - 1].position, members[index].position, options)
+// How many misses in a row a sweep has, just after its last number.
+pub spec fn misses_of(arrivals: [Arrival], options: Options) -> Int {
+  if arrivals.size <= 1 { return 0 }
+  last = arrivals.size - 1
+  if not arrivals[last].is_skip { return 0 }
+  waiting = misses_between(arrivals[last - 1].position, arrivals[last].position, options)
+  misses_of(arrivals[..last], options) + waiting + 1
+}
+
+// Whether a sweep has missed too often, by the time that a later position comes.
+pub spec fn stops_before(arrivals: [Arrival], later: Int, options: Options) -> Bool {
+  last = arrivals.last() else return false
+  misses_of(arrivals, options) + misses_between(last.position, later, options) >= options.max_misses
+}
+
+// How many of a sweep's numbers have come since it last stopped, apart from those that it skipped
+// to. A pause counts even if it was before the sweep was recognized, in its first three numbers or
+// in a block's first three rows.
+pub spec fn streak_of(arrivals: [Arrival], options: Options) -> Int {
+  last = arrivals.last() else return 0
+  earlier = arrivals[..arrivals.size - 1]
+  if last.is_skip {
+    if misses_of(arrivals, options) >= options.max_misses { 0 } else { streak_of(earlier, options) }
+  } else if stops_before(earlier, last.position, options) {
+    1
+  } else {
+    streak_of(earlier, options) + 1
   }
-
-  if members.size <= 1 { return members.size }
-  last = members.size - 1
-  if stops_between(members[last - 1].position, members[last].position, options) { return 1 }
-  streak_of(members[..last], options) + 1
 }
 
-// Whether the streak is what the positions of its numbers say that it is.
+// Whether the streak and the misses are what the way that its numbers came says that they are.
 pub spec fn Candidate.has_true_streak(self, options: Options) -> Bool {
-  @streak == streak_of(@sweep.members, options)
+  @streak == streak_of(@sweep.arrivals, options) and @misses == misses_of(@sweep.arrivals, options)
 }
 
-proof fn streak_of_joined(earlier: [Entry], later: [Entry], options: Options) {
-  require earlier.size > 0, later.size > 0
+proof fn streak_of_joined(earlier: [Arrival], later: [Arrival], options: Options) {
+  require later.size > 0, not later[0].is_skip
 
-  spec is_unbroken = streak_of(later, options) == later.size
-    and not stops_between(earlier[earlier.size - 1].position, later[0].position, options)
+  spec is_unbroken = streak_of(later, options) == later.count(each => not each.is_skip)
+    and not stops_before(earlier, later[0].position, options)
+  claim misses_of(earlier + later, options) == misses_of(later, options)
   claim streak_of(earlier + later, options)
     == streak_of(later, options) + if is_unbroken { streak_of(earlier, options) } else { 0 }
 
   if later.size > 1 { streak_of_joined(earlier, later[..later.size - 1], options) }
 }
 
-fn is_stop(earlier: Size, later: Size, options: Options) -> Bool {
-  claim result == stops_between(earlier, later, options)
+// Whether a sweep that already has some misses stops by waiting from one position to another.
+fn is_stop(misses: NonNegative, earlier: Size, later: Size, options: Options) -> Bool {
+  claim result == (misses + misses_between(earlier, later, options) >= options.max_misses)
 
-  later - earlier - 1 >= i128(options.patience) * options.max_misses
+  later - earlier - 1 >= i128(options.patience) * (options.max_misses - misses)
 }
 
-fn Candidate.new(take sweep: Sweep, streak: Size) -> Candidate {
+fn Candidate.new(take sweep: Sweep, streak: Size, misses: NonNegative) -> Candidate {
   proved require streak <= sweep.pattern.size
 
-  expected = sweep.pattern.at(sweep.pattern.size)
-  Candidate { sweep, expected, streak }
+  expected = sweep.ahead(0)
+  Candidate { sweep, expected, streak, misses }
 }
 
 // Starts to follow three evenly spaced numbers.
@@ -72,10 +93,10 @@ pub fn Candidate.start(first: Entry, second: Entry, third: Entry, options: Optio
   claim result.sweep.members == [first, second, third] and result.has_true_streak(options)
 
   var streak: Size = 3
-  if is_stop(first.position, second.position, options) { streak = 2 }
-  if is_stop(second.position, third.position, options) { streak = 1 }
+  if is_stop(0, first.position, second.position, options) { streak = 2 }
+  if is_stop(0, second.position, third.position, options) { streak = 1 }
 
-  Candidate(Sweep.start(first, second, third), streak)
+  Candidate(Sweep.start(first, second, third), streak, misses: 0)
 }
 
 // Starts to follow a block, in place of its three rows.
@@ -92,8 +113,12 @@ pub fn Candidate.of_block(
     and third.has_true_streak(options)
   claim identical(result.sweep, old block) and result.has_true_streak(options)
 
-  proof streak_of_joined(first.sweep.members, second.sweep.members, options)
-  proof streak_of_joined(first.sweep.members + second.sweep.members, third.sweep.members, options)
+  proof streak_of_joined(first.sweep.arrivals, second.sweep.arrivals, options)
+  proof streak_of_joined(
+    first.sweep.arrivals + second.sweep.arrivals,
+    third.sweep.arrivals,
+    options,
+  )
 
   var streak = third.streak
   if third.carries_on_from(second, options) {
@@ -101,7 +126,7 @@ pub fn Candidate.of_block(
     if second.carries_on_from(first, options) { streak += first.streak }
   }
 
-  Candidate(block, streak)
+  Candidate(block, streak, third.misses)
 }
 
 // Whether there was no stop from the end of an earlier row to the end of this one.
@@ -117,12 +142,54 @@ pub fn Candidate.confirm(edit self, entry: Entry, options: Options) {
   claim @sweep.members == old @sweep.members + [entry] and @has_true_streak(options)
 
   // What confirmed it before it stopped no longer counts.
-  spec had_stopped = stops_between(old @sweep.last_position, entry.position, options)
+  spec had_stopped = stops_before(old @sweep.arrivals, entry.position, options)
   claim @confirmations() == if had_stopped { 1 } else { (old self).confirmations() + 1 }
 
   @streak = if @has_stopped(entry.position, options) { 1 } else { @streak + 1 }
-  @sweep.add(entry)
-  @expected = @sweep.pattern.at(@sweep.pattern.size)
+  @misses = 0
+  @sweep.add(entry, skipped: 0)
+  @expected = @sweep.ahead(0)
+}
+
+// Whether it may reach a number by passing over this many values.
+pub spec fn Candidate.may_skip(
+  self,
+  skipped: Int,
+  number: Int,
+  now: Size,
+  options: Options,
+) -> Bool {
+  1 <= skipped <= options.max_skip
+    and @sweep.pattern.gaps.size < options.max_gaps
+    and @predicts_at(number, skipped, now, options)
+}
+
+// Returns the fewest values that it may pass over to reach a number.
+pub fn Candidate.shortest_skip(self, number: Int, now: Size, options: Options) -> GapSize? {
+  if @sweep.pattern.gaps.size >= options.max_gaps or not @is_predicting(now, options) {
+    return none
+  }
+
+  for skipped in 1..=options.max_skip {
+    // It can't pass over a value that doesn't fit in an Int.
+    value = try @sweep.ahead(skipped)
+    if value == number { return skipped }
+  }
+
+  none
+}
+
+// Takes a number that's further on than the one that was expected. That's a miss.
+pub fn Candidate.skip(edit self, entry: Entry, skipped: GapSize, options: Options) {
+  proved require @sweep.last_position < entry.position < Size.largest()
+    and @may_skip(skipped, entry.number, entry.position, options)
+  proved require @has_true_streak(options)
+  claim @sweep.members == old @sweep.members + [entry] and @has_true_streak(options)
+
+  @misses += @wait(entry.position) / options.patience + 1
+  if @misses >= options.max_misses { @streak = 0 }
+  @sweep.add(entry, skipped)
+  @expected = @sweep.ahead(0)
 }
 
 pub fn Candidate.id(self) -> Size { @sweep.first_position }
@@ -139,25 +206,23 @@ pub fn Candidate.is_sweep(self, options: Options) -> Bool {
 // How many numbers have gone by since its last one.
 pub fn Candidate.wait(self, now: Size) -> Int { now - @sweep.last_position - 1 }
 
-// The numbers that have come since it last stopped, leaving out those that set its pattern.
-pub fn Candidate.confirmations(self) -> Int {
-  spec size = @sweep.members.size
-  claim match @sweep.pattern.nesting.last() {
-    none => result == min(@streak, size - 3)
-    some(rows) => result == min(@streak, size - 2 * rows.size)
-  }
+// The numbers that have come as expected since it last stopped, leaving out those that set its
+// pattern.
+pub fn Candidate.confirmations(self) -> Int { min(@streak, @sweep.confirmed) }
 
-  min(@streak, @size() - @sweep.defining_size())
+// How many times in a row it has missed.
+pub spec fn Candidate.misses_by(self, now: Int, options: Options) -> Int {
+  @misses + misses_between(@sweep.last_position, now, options)
 }
 
 // Whether it has missed too many times in a row.
 pub fn Candidate.has_stopped(self, now: Size, options: Options) -> Bool {
-  is_stop(@sweep.last_position, now, options)
+  is_stop(@misses, @sweep.last_position, now, options)
 }
 
 pub fn Candidate.is_predicting(self, now: Size, options: Options) -> Bool {
-  spec is_trusted = @confirmations() >= options.confirmations
-    and not stops_between(@sweep.last_position, now, options)
+  spec is_trusted =
+    @confirmations() >= options.confirmations and @misses_by(now, options) < options.max_misses
   claim result == (is_trusted and @expected is not none)
 
   // It never predicts from too few numbers, or from ones that came before a stop.
@@ -165,7 +230,7 @@ pub fn Candidate.is_predicting(self, now: Size, options: Options) -> Bool {
   claim if result { members.size >= 3 + options.confirmations }
   claim if result and @has_true_streak(options) {
     every index in members.size - options.confirmations + 1..members.size {
-      not stops_between(members[index - 1].position, members[index].position, options)
+      not stops_before(@sweep.arrivals[..index], members[index].position, options)
     }
   }
 
@@ -189,8 +254,8 @@ pub spec fn Candidate.predicts_at(
 
 // Whether it has missed, and has stopped or has nothing that it's trusted to predict.
 pub spec fn Candidate.is_idle(self, now: Int, options: Options) -> Bool {
-  (now - @sweep.last_position - 1) / options.patience >= 1
-    and (stops_between(@sweep.last_position, now, options)
+  (@misses >= 1 or misses_between(@sweep.last_position, now, options) >= 1)
+    and (@misses_by(now, options) >= options.max_misses
       or @confirmations() < options.confirmations
       or @expected is none)
 }
@@ -200,7 +265,7 @@ pub spec fn Candidate.is_idle(self, now: Int, options: Options) -> Bool {
 pub fn Candidate.may_be_replaced(self, now: Size, options: Options) -> Bool {
   claim result == @is_idle(now, options)
 
-  @wait(now) >= options.patience and not @is_predicting(now, options)
+  (@misses > 0 or @wait(now) >= options.patience) and not @is_predicting(now, options)
 }
 
 // Whether it has waited too long to be kept as a block's first row. Two more rows, and the pauses

@@ -1,7 +1,11 @@
+import ./gaps { longest_gap }
 import ./pattern { Positive }
 
 // It takes two strays and a new number to start a progression.
 pub type StrayCount = Int where it >= 2
+
+pub type SkipCount = Int where 0 <= it <= longest_gap
+pub type NonNegative = Int where it >= 0
 
 // How a tracker behaves. The defaults suit 16 plain runs at a time, 5 blocks, or one that's 8 deep.
 pub data Options {
@@ -22,4 +26,8 @@ pub data Options {
   // How many numbers may go by between a block's first rows, when short candidates want their
   // places. The higher it is, the longer a sweep that has really ended can keep those out.
   row_pause: Size = 1000,
+  // The most values that a sweep may pass over at once. With 0, a hole ends its sweep.
+  max_skip: SkipCount = 0,
+  // The most gaps that one sweep may have.
+  max_gaps: NonNegative = 256,
 }

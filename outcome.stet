@@ -1,5 +1,6 @@
 // What a caller is told about each number, and what the ids in it mean.
 
+import ./options { SkipCount }
 import ./sweep { Sweep }
 
 // What happened to a number. A stray's id is its position in the stream, and a candidate's id is
@@ -13,6 +14,8 @@ pub data Outcome {
   is_hit: Bool = false,
   // A sweep that was finished to make room. The tracker doesn't keep it.
   finished: Sweep? = none,
+  // How many values the candidate passed over to reach the number.
+  skipped: SkipCount = 0,
 }
 
 // How a caller who keeps an id for each position goes from one list of them to the next.

@@ -28,6 +28,8 @@ pub type Positive = pattern.Positive
 pub type Gaps = gaps.Gaps
 pub type GapSize = gaps.GapSize
 pub type StrayCount = options.StrayCount
+pub type SkipCount = options.SkipCount
+pub type NonNegative = options.NonNegative
 
 // What a whole stream held.
 pub data Report {

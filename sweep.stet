@@ -1,10 +1,15 @@
 // A pattern, tied to the part of the stream that it describes.
 
+import ./gaps { Gap, longest_gap }
 import ./line { Entry, in_stream_order, steady_step }
+import ./options { SkipCount }
 import ./pattern { Pattern, Rows }
 
 // Two numbers always make a progression, so it takes three to start one.
 pub const starting_size = 3
+
+// When one of a sweep's numbers came, and whether the sweep skipped to it.
+pub data Arrival { position: Size, is_skip: Bool }
 
 // The numbers that were assigned to one progression. Positions count from 0, and `first_position`
 // also serves as the sweep's id.
@@ -12,8 +17,15 @@ pub type Sweep {
   pub readonly pattern: Pattern,
   pub readonly first_position: Size,
   pub readonly last_position: Size,
-  // The numbers themselves, which only proofs keep.
+  // How many values it covers, counting skipped ones.
+  internal readonly length: Int,
+  // How many of its numbers came as expected, after those that set its pattern. Those are a run's
+  // first three, or a block's first two rows.
+  internal readonly confirmed: Size,
+  // Only proofs keep these: the numbers themselves, how each came, and how many set the pattern.
   internal readonly members: ProofOnly<List<Entry>>,
+  internal readonly arrivals: ProofOnly<List<Arrival>>,
+  defining_size: ProofOnly<Size>,
 }
   // The pattern gives exactly the members, in the order that they came.
   claim @members.size == @pattern.size and @pattern.size >= starting_size
@@ -41,26 +53,42 @@ internal fn Sweep.start(first: Entry, second: Entry, third: Entry) -> Sweep {
     pattern: Pattern { start: first.number, stride, size: starting_size },
     first_position: first.position,
     last_position: third.position,
+    length: starting_size,
+    confirmed: 0,
     members: proof_only([first, second, third]),
+    arrivals: proof_only(
+      [first, second, third].map(each => Arrival { position: each.position, is_skip: false })
+    ),
+    defining_size: proof_only(starting_size),
   }
 }
 
-// Adds the number that the pattern goes on to.
-internal fn Sweep.add(edit self, entry: Entry) {
-  proved require @last_position < entry.position < Size.largest()
-    and entry.number == @pattern.exact_at(@pattern.size)
-  claim @members == old @members + [entry]
+// Returns the value that would come after `step` others, if the pattern went on. Unlike
+// `pattern.at`, it takes no longer for a sweep with many gaps.
+internal fn Sweep.ahead(self, step: Size) -> Int? {
+  claim result == Int.of(@pattern.exact_at(@pattern.size + step))
 
-  @members = proof_only(@members + [entry])
-  @pattern.size += 1
-  @last_position = entry.position
+  @pattern.value(u64(@length + step))
 }
 
-// How many numbers it took to set the pattern: a run's first three, or a block's first two rows.
-internal fn Sweep.defining_size(self) -> Int {
-  claim starting_size <= result <= @pattern.size
+// Adds the number that the pattern goes on to, after passing over some values or none.
+internal fn Sweep.add(edit self, entry: Entry, skipped: SkipCount) {
+  proved require @last_position < entry.position < Size.largest()
+    and entry.number == @pattern.exact_at(@pattern.size + skipped)
+  claim @members == old @members + [entry]
+  claim @arrivals == old @arrivals + [Arrival { position: entry.position, is_skip: skipped > 0 }]
 
-  if @pattern.nesting.last() is some(rows) { 2 * rows.size } else { starting_size }
+  @members = proof_only(@members + [entry])
+  @arrivals = proof_only(@arrivals + [Arrival { position: entry.position, is_skip: skipped > 0 }])
+  if skipped > 0 {
+    @pattern.gaps.push(Gap { after: @pattern.size, skipped })
+  } else {
+    @confirmed += 1
+  }
+
+  @pattern.size += 1
+  @length += skipped + 1
+  @last_position = entry.position
 }
 
 // Whether it has just those numbers of a stream whose positions have its id.
@@ -126,6 +154,8 @@ pub spec fn in_starting_order(sweeps: [Sweep]) -> Bool {
 // Whether this could be the row after another: it has the same shape, and began after that ended.
 internal fn Sweep.repeats(self, earlier: Sweep) -> Bool {
   @pattern.size == earlier.pattern.size
+    and @pattern.gaps.is_empty()
+    and earlier.pattern.gaps.is_empty()
     and earlier.last_position < @first_position
     and @pattern.stride == earlier.pattern.stride
     and @pattern.nesting == earlier.pattern.nesting
@@ -134,6 +164,7 @@ internal fn Sweep.repeats(self, earlier: Sweep) -> Bool {
 // Whether this has just the members of three rows that came one after another.
 internal spec fn Sweep.is_made_of(self, first: Sweep, second: Sweep, third: Sweep) -> Bool {
   @members == first.members + second.members + third.members
+    and @arrivals == first.arrivals + second.arrivals + third.arrivals
     and first.last_position < second.first_position
     and second.last_position < third.first_position
 }
@@ -152,7 +183,11 @@ internal fn Sweep.of_rows(first: Sweep, second: Sweep, third: Sweep) -> Sweep? {
     pattern: Pattern { start: row.start, stride: row.stride, size: 3 * row.size, nesting },
     first_position: first.first_position,
     last_position: third.last_position,
+    length: 3 * row.size,
+    confirmed: row.size,
     members: proof_only(first.members + second.members + third.members),
+    arrivals: proof_only(first.arrivals + second.arrivals + third.arrivals),
+    defining_size: proof_only(first.pattern.size + second.pattern.size),
   }
 }
 
@@ -164,6 +199,9 @@ pub fn Sweep.expand(self) -> List<Int> {
 
   @pattern.expand()
 }
+
+// Returns the values that this sweep passed over, in order.
+pub fn Sweep.skipped_values(self) -> List<Int> { @pattern.skipped_values() }
 
 Sweep is Equal {
   fn equals(self, other: Sweep) -> Bool {

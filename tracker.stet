@@ -1,8 +1,9 @@
 // Assigns each number of a stream to one of a few candidates, or leaves it as a stray.
 
 import ./candidate { Candidate }
+import ./gaps { GapSize }
 import ./line { Entry, Line, find_line, in_stream_order }
-import ./options { Options }
+import ./options { Options, SkipCount }
 import ./outcome { Outcome, are_first_positions, gives_id }
 import ./stats { Stats }
 import ./sweep { Sweep, in_starting_order, matching_is_as_told }
@@ -165,6 +166,9 @@ spec fn Tracker.is_nearest_first(self, numbers: [Int]) -> Bool {
   }
 }
 
+// The index of a candidate that may skip to a number, and how many values that passes over.
+data Skip { index: Size, skipped: GapSize }
+
 // A block, and the indexes of the candidates that are its rows.
 data Block { sweep: Sweep, first: Size, second: Size, third: Size }
 
@@ -236,8 +240,13 @@ pub fn Tracker.push(edit self, number: Int) -> Outcome {
 
   ids_before = @ids
   if @find_expecting(number) is some(index) {
-    is_hit = @extend(index, number)
+    is_hit = @extend(index, number, skipped: 0)
     return @settle(index, Outcome { is_hit }, ids_before)
+  }
+
+  if @find_skip(number) is some(Skip { index, skipped }) {
+    _ = @extend(index, number, skipped)
+    return @settle(index, Outcome { skipped }, ids_before)
   }
 
   if find_line(@strays, number) is some(line) {
@@ -266,7 +275,7 @@ pub fn Tracker.predictions(self, ahead: Size = 1) -> List<Int> {
     if ahead == 1 { result.has(number) == @predicts_next(number) }
   }
 
-  // A sweep never skips a value, so it ends at the first one that doesn't fit in an Int.
+  // Not even a skip takes a sweep past a value that doesn't fit in an Int, so it ends there.
   var numbers = Set<Int>(), ended = List<Size>()
   for step in 0..ahead {
     invariant every at, other in @candidates {
@@ -296,7 +305,7 @@ pub fn Tracker.predictions(self, ahead: Size = 1) -> List<Int> {
       invariant @is_nearest_first(numbers.keys())
 
       if not each.is_predicting(@now, @options) or ended.has(index) { continue }
-      value = if step == 0 { each.expected } else { each.sweep.pattern.at(each.size() + step) }
+      value = if step == 0 { each.expected } else { each.sweep.ahead(step) }
       if value is some(number) {
         numbers.add(number)
         has_more = true
@@ -415,19 +424,44 @@ fn Tracker.find_expecting(self, number: Int) -> Size? {
   best
 }
 
-// Gives a candidate the number that it expects, and returns whether that was a hit.
-fn Tracker.extend(edit self, index: Size, number: Int) -> Bool {
+// Looks for the shortest skip to a number, and then the sweep that had a number most recently.
+fn Tracker.find_skip(self, number: Int) -> Skip? {
+  if @options.max_skip == 0 { return none }
+
+  var best: Skip? = none
+  for index, each in @candidates {
+    skipped = each.shortest_skip(number, @now, @options) else continue
+    if best is some(rival)
+        and (rival.skipped, @candidates[rival.index].wait(@now)) < (skipped, each.wait(@now)) {
+      continue
+    }
+
+    best = Skip { index, skipped }
+  }
+
+  best
+}
+
+// Gives a candidate a number that it expects or may skip to, and returns whether that was a hit.
+fn Tracker.extend(edit self, index: Size, number: Int, skipped: SkipCount) -> Bool {
   proved require @now < Size.largest()
-  proved require index < @candidates.size and @candidates[index].expected == number
+  proved require index < @candidates.size
+    and if skipped == 0 {
+      @candidates[index].expected == number
+    } else {
+      @candidates[index].may_skip(skipped, number, @now, @options)
+    }
+
   claim @has_taken(old self, number, result)
-  claim result == (old @candidates)[index].is_predicting(old @now, old @options)
+  claim result == (skipped == 0 and (old @candidates)[index].is_predicting(old @now, old @options))
   claim @took_latest(index) and @earlier_predictions(index) == old @prediction_count
   claim gives_id(old @ids, @ids, @candidates[index].id(), [])
 
   @ids = proof_only(@ids + [@candidates[index].id()])
   edit chosen = @candidates[index]
-  is_hit = chosen.is_predicting(@now, @options)
-  chosen.confirm(Entry { position: @now, number }, @options)
+  is_hit = skipped == 0 and chosen.is_predicting(@now, @options)
+  entry = Entry { position: @now, number }
+  if skipped == 0 { chosen.confirm(entry, @options) } else { chosen.skip(entry, skipped, @options) }
 
   // No candidate starts to predict just because a number goes by.
   prove @candidates.count(each => each.is_predicting(@now + 1, @options))
@@ -488,6 +522,7 @@ fn Tracker.settle(
   proved require @took_latest(taker) and @earlier_predictions(taker) < @now
   proved require gives_id(ids_before, @ids, @candidates[taker].id(), outcome.absorbed)
   claim result.candidate is not none and result.updates(ids_before, @ids)
+  claim result.skipped == old outcome.skipped
   claim result.is_hit == old outcome.is_hit and identical(result.finished, old outcome.finished)
   claim @has_same_stream(old self) and identical(@finished, old @finished)
   claim @prediction_count == (old self).earlier_predictions(taker) + Int(@has_new_prediction())
