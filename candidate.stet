@@ -131,7 +131,7 @@ pub fn Candidate.of_block(
 
 // Whether there was no stop from the end of an earlier row to the end of this one.
 fn Candidate.carries_on_from(self, earlier: Candidate, options: Options) -> Bool {
-  @streak == @size() and not earlier.has_stopped(@sweep.first_position, options)
+  @streak == @sweep.unskipped_size() and not earlier.has_stopped(@sweep.first_position, options)
 }
 
 // Takes the number that was expected.
@@ -160,15 +160,13 @@ pub spec fn Candidate.may_skip(
   options: Options,
 ) -> Bool {
   1 <= skipped <= options.max_skip
-    and @sweep.pattern.gaps.size < options.max_gaps
+    and @sweep.gap_count() < options.max_gaps
     and @predicts_at(number, skipped, now, options)
 }
 
 // Returns the fewest values that it may pass over to reach a number.
 pub fn Candidate.shortest_skip(self, number: Int, now: Size, options: Options) -> GapSize? {
-  if @sweep.pattern.gaps.size >= options.max_gaps or not @is_predicting(now, options) {
-    return none
-  }
+  if @sweep.gap_count() >= options.max_gaps or not @is_predicting(now, options) { return none }
 
   for skipped in 1..=options.max_skip {
     // It can't pass over a value that doesn't fit in an Int.

@@ -16,3 +16,10 @@ pub type Gaps = List<Gap> where every index in 1..it.size { it[index - 1].after 
 pub spec fn skipped_before(gaps: [Gap], index: Int) -> Int {
   gaps.sum(gap => if gap.after <= index { gap.skipped } else { 0 })
 }
+
+// Returns a row's gaps as they are in a block that has some numbers before that row.
+pub fn moved_on(gaps: [Gap], count: Size) -> List<Gap> {
+  proved require every gap in gaps { gap.after + count <= Size.largest() }
+
+  gaps.map(gap => Gap { ..gap, after: gap.after + count })
+}

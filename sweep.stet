@@ -1,6 +1,6 @@
 // A pattern, tied to the part of the stream that it describes.
 
-import ./gaps { Gap, longest_gap }
+import ./gaps { Gap, moved_on }
 import ./line { Entry, in_stream_order, steady_step }
 import ./options { SkipCount }
 import ./pattern { Pattern, Rows }
@@ -39,7 +39,7 @@ pub type Sweep {
   claim @pattern.size >= 3.power(@pattern.nesting.size + 1) and @pattern.nesting.size <= 34
   // A block has three rows or more, each of which could have been a sweep.
   claim if @pattern.nesting.last() is some(rows) {
-    rows.size >= starting_size and @pattern.size >= 3 * rows.size
+    rows.size >= starting_size and @length >= 3 * rows.size
   }
 
 internal fn Sweep.start(first: Entry, second: Entry, third: Entry) -> Sweep {
@@ -90,6 +90,11 @@ internal fn Sweep.add(edit self, entry: Entry, skipped: SkipCount) {
   @length += skipped + 1
   @last_position = entry.position
 }
+
+internal fn Sweep.gap_count(self) -> Size { @pattern.gaps.size }
+
+// How many of its numbers it didn't skip to.
+internal fn Sweep.unskipped_size(self) -> Size { @pattern.size - @gap_count() }
 
 // Whether it has just those numbers of a stream whose positions have its id.
 internal spec fn Sweep.matches_ids(self, stream: [Int], ids: [Size]) -> Bool {
@@ -151,11 +156,10 @@ pub spec fn in_starting_order(sweeps: [Sweep]) -> Bool {
   }
 }
 
-// Whether this could be the row after another: it has the same shape, and began after that ended.
+// Whether this could be the row after another: it has the same shape, wherever their gaps are, and
+// began after that ended.
 internal fn Sweep.repeats(self, earlier: Sweep) -> Bool {
-  @pattern.size == earlier.pattern.size
-    and @pattern.gaps.is_empty()
-    and earlier.pattern.gaps.is_empty()
+  @length == earlier.length
     and earlier.last_position < @first_position
     and @pattern.stride == earlier.pattern.stride
     and @pattern.nesting == earlier.pattern.nesting
@@ -169,25 +173,28 @@ internal spec fn Sweep.is_made_of(self, first: Sweep, second: Sweep, third: Swee
     and second.last_position < third.first_position
 }
 
-// Joins three rows into a block, if each repeats the last at a steady offset. The rows may be
-// blocks themselves.
-internal fn Sweep.of_rows(first: Sweep, second: Sweep, third: Sweep) -> Sweep? {
+// Joins three rows into a block, if each repeats the last at a steady offset, and they don't have
+// too many gaps in all. The rows may be blocks themselves.
+internal fn Sweep.of_rows(first: Sweep, second: Sweep, third: Sweep, max_gaps: Int) -> Sweep? {
   claim if result is some(block) { block.is_made_of(first, second, third) }
 
   if not (second.repeats(first) and third.repeats(second)) { return none }
   offset = try steady_step(first.pattern.start, second.pattern.start, third.pattern.start)
+  if first.gap_count() + second.gap_count() + third.gap_count() > max_gaps { return none }
 
   row = first.pattern
-  nesting = row.nesting + [Rows { size: row.size, offset }]
+  nesting = row.nesting + [Rows { size: first.length, offset }]
+  two_rows = row.size + second.pattern.size
+  gaps = row.gaps + moved_on(second.pattern.gaps, row.size) + moved_on(third.pattern.gaps, two_rows)
   Sweep {
-    pattern: Pattern { start: row.start, stride: row.stride, size: 3 * row.size, nesting },
+    pattern: Pattern { ..row, size: two_rows + third.pattern.size, nesting, gaps },
     first_position: first.first_position,
     last_position: third.last_position,
-    length: 3 * row.size,
-    confirmed: row.size,
+    length: 3 * first.length,
+    confirmed: third.unskipped_size(),
     members: proof_only(first.members + second.members + third.members),
     arrivals: proof_only(first.arrivals + second.arrivals + third.arrivals),
-    defining_size: proof_only(first.pattern.size + second.pattern.size),
+    defining_size: proof_only(two_rows),
   }
 }
 

@@ -578,7 +578,7 @@ fn Tracker.find_block(self, third: Size) -> Block? {
   for second, middle in reverse @candidates {
     if not last_row.repeats(middle.sweep) { continue }
     for first, top in reverse @candidates {
-      if Sweep.of_rows(top.sweep, middle.sweep, last_row) is some(sweep) {
+      if Sweep.of_rows(top.sweep, middle.sweep, last_row, @options.max_gaps) is some(sweep) {
         return Block { sweep, first, second, third }
       }
     }

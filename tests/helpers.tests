@@ -9,6 +9,10 @@ pub fn repeat(row: [Int], offset: Int, count: Size) -> List<Int> {
   run(0, offset, count).flat_map(shift => row.map(number => number + shift))
 }
 
+pub fn without(numbers: [Int], holes: [Int]) -> List<Int> {
+  numbers.filter(number => not holes.has(number))
+}
+
 // Takes one number from each stream in turn, until they've all run out.
 pub fn interleave(streams: [List<Int>]) -> List<Int> {
   longest = streams.map(stream => stream.size).max() else 0

@@ -1,7 +1,7 @@
 // Worked cases of when a run skips, and what that does to its trust.
 
 import strides { Gap, Options, Outcome, Tracker, untangle }
-import ./helpers { patterns_in, push_all, repeat, run, tracker_after }
+import ./helpers { patterns_in, push_all, repeat, run, tracker_after, without }
 
 const skipping = Options { max_skip: 4 }
 const cubes = List.filled_by(72, index => 1000 + (index + 1).pow(3))
@@ -137,7 +137,7 @@ test "a sweep with max_gaps gaps skips no more" {
 
 test "a long scan with many holes is one sweep" {
   squares = run(3, 1, 97).map(root => root * root)
-  report = untangle(run(0, 1, 10_000).filter(page => not squares.has(page)), skipping)
+  report = untangle(without(run(0, 1, 10_000), squares), skipping)
   [sweep] = report.sweeps else panic("there's one sweep")
   expect sweep.pattern.size == 9903 and sweep.pattern.gaps.size == 97
   expect sweep.skipped_values() == squares and report.stats.hits == 9801

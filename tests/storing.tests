@@ -4,7 +4,7 @@ import bytes { Bytes }
 import codec
 import json { Json }
 import strides { Options, Pattern, Stats, untangle }
-import ./helpers { repeat, run }
+import ./helpers { repeat, run, without }
 
 data Trace { name: Text, patterns: List<Pattern> }
 Trace is Json
@@ -28,6 +28,18 @@ test "a pattern is written as its parts, and rows of no numbers aren't read" {
   text = json.encode(pattern)
   expect text == `{"start":0,"stride":1,"size":12,"nesting":[{"size":4,"offset":100}],"gaps":[]}`
   expect json.try_decode<Pattern>(text.replace(`"size":4`, `"size":0`)) is none
+}
+
+test "a description is stored with its gaps" {
+  holes: List<Int> = [5, 206, 306, 307, 400]
+  numbers = without(repeat(run(0, 1, 8), 100, 5)[..34], holes)
+  pattern = untangle(numbers, Options { max_skip: 4 }).sweeps[0].pattern
+  stored = each(
+    json.try_decode<Pattern>(json.encode(pattern)),
+    bytes.try_decode<Pattern>(bytes.encode(pattern)),
+  )
+
+  expect stored?.expand() == numbers and stored?.skipped_values() == holes
 }
 
 test "gaps that are empty or out of order aren't read" {
