@@ -34,6 +34,24 @@ test "every block is found whole, given the places that its depth needs" (seed: 
   expect report.stats.strays == strays.size
 }
 
+test "a block with holes is found whole, if each row has its first five and its last" (seed: u64) {
+  var rng = random.new(seed)
+  width = 8 + rng.below(20)
+  whole =
+    repeat(run(far_off(edit rng), 1 + rng.below(9), width), far_off(edit rng), 3 + rng.below(9))
+
+  // No gap is longer than 3, and there are never three skips in a row.
+  var numbers = List<Int>(), holes = List<Int>()
+  for index, number in whole {
+    is_hole = 5 <= index % width < width - 1 and index % 5 < 3 and rng.below(2) == 0
+    if is_hole { holes.push(number) } else { numbers.push(number) }
+  }
+
+  strays = List.filled_by(rng.below(100), _ => far_off(edit rng))
+  report = untangle(interleave([copy numbers, strays]), Options { max_skip: 3 })
+  expect report.sweeps.map(sweep => (sweep.expand(), sweep.skipped_values())) == [(numbers, holes)]
+}
+
 test "of more runs than there are places, those that have one are followed to the end" (seed: u64) {
   var rng = random.new(seed)
   count = 1 + rng.below(100)

@@ -2,13 +2,23 @@
 // happen.
 
 import random
-import strides { Options, Stats, Tracker }
+import strides { Gap, Options, Stats, Sweep, Tracker }
 import ./streams { any_options, any_stream }
 
-data Seen { position: Int, number: Int }
+// A number, and the values that were passed over to reach it.
+data Seen { position: Int, number: Int, skipped: List<Int> = [] }
+
+// What a description should say.
+data Contents { numbers: List<Int>, skipped: List<Int>, gaps: List<Gap> }
+
+fn contents_of(sweep: Sweep) -> Contents {
+  Contents { numbers: sweep.expand(), skipped: sweep.skipped_values(), gaps: sweep.pattern.gaps }
+}
 
 data Group {
   members: List<Seen>,
+  // Its numbers and its skipped values together.
+  values: List<Int>,
   // The size of a row at each level. A plain run has rows of 1.
   row_sizes: List<Int> = [1],
   confirmations: Int = 0,
@@ -16,24 +26,47 @@ data Group {
   waited: Int = 0,
 }
 
-fn Group.numbers(self) -> List<Int> { @members.map(seen => seen.number) }
+fn Group.gap_count(self) -> Int { @members.count(seen => not seen.skipped.is_empty()) }
+
+fn Group.contents(self) -> Contents {
+  var gaps = List<Gap>()
+  for after, seen in @members {
+    if not seen.skipped.is_empty() { gaps.push(Gap { after, skipped: seen.skipped.size }) }
+  }
+
+  numbers = @members.map(seen => seen.number)
+  Contents { numbers, skipped: @members.flat_map(seen => seen.skipped), gaps }
+}
 
 fn Group.last_position(self) -> Int { @members[@members.size - 1].position }
 
 // The next number is the one a row back, moved as far as the second row is from the first.
 fn Group.next(self) -> Int? {
   row = @row_sizes[@row_sizes.size - 1]
-  Int.of(i128(@members[@members.size - row].number) + @members[row].number - @members[0].number)
+  Int.of(i128(@values[@values.size - row]) + @values[row] - @values[0])
+}
+
+// Returns the values that it would pass over to reach a number, if it may.
+fn Group.skip_to(self, number: Int, options: Options) -> List<Int>? {
+  if not predicts(self, options) or @gap_count() >= options.max_gaps { return none }
+  var future = self, skipped = List<Int>()
+  while skipped.size < options.max_skip {
+    value = try future.next()
+    skipped.push(value)
+    future.values.push(value)
+    if future.next() == number { return skipped }
+  }
+
+  none
 }
 
 fn are_rows(a: Group, b: Group, c: Group) -> Bool {
-  if a.members.size != b.members.size or b.members.size != c.members.size { return false }
+  if a.values.size != b.values.size or b.values.size != c.values.size { return false }
   offset = i128(b.members[0].number) - a.members[0].number
   [(a, b), (b, c)].all(((above, below)) => {
     above.row_sizes == below.row_sizes
       and above.last_position() < below.members[0].position
-      and above.numbers().map(number => number + offset)
-        == below.numbers().map(number => i128(number))
+      and above.values.map(number => number + offset) == below.values.map(number => i128(number))
   })
 }
 
@@ -41,7 +74,7 @@ data Model {
   options: Options,
   groups: List<Group> = [],
   strays: List<Seen> = [],
-  finished: List<List<Int>> = [],
+  finished: List<Contents> = [],
   count: Int = 0,
   hits: Int = 0,
   wasted: Int = 0,
@@ -62,19 +95,35 @@ fn is_abandoned(group: Group, options: Options) -> Bool {
   group.waited / 3 - lasted >= options.row_pause
 }
 
-fn Model.push(edit self, number: Int) {
+// Returns how many values were skipped.
+fn Model.push(edit self, number: Int) -> Int {
   seen = Seen { position: @count, number }
   @count += 1
   taker = @groups
     .filter(group => group.next() == number)
     .max_by(group => (predicts(group, @options), group.last_position()))
 
+  skipper = @groups
+    .filter(group => taker is none and group.skip_to(number, @options) is not none)
+    .min_by(group => ((group.skip_to(number, @options) else []).size, group.waited))
+  skipped = skipper?.skip_to(number, @options) else []
+
   for edit group in @groups {
     was_predicting = predicts(group, @options)
     if taker == group {
       if was_predicting { @hits += 1 }
       group.members.push(seen)
+      group.values.push(number)
       (group.confirmations, group.misses, group.waited) = (group.confirmations + 1, 0, 0)
+      continue
+    }
+
+    if skipper == group {
+      @wasted += 1
+      group.members.push(Seen { ..seen, skipped })
+      group.values += skipped + [number]
+      (group.misses, group.waited) = (group.misses + 1, 0)
+      if group.misses >= @options.max_misses { group.confirmations = 0 }
       continue
     }
 
@@ -84,9 +133,10 @@ fn Model.push(edit self, number: Int) {
     if was_predicting and not predicts(group, @options) { @wasted += 1 }
   }
 
-  if taker is none and not @start(seen) { @strays.push(seen) }
+  if taker is none and skipper is none and not @start(seen) { @strays.push(seen) }
   if @strays.size > @options.recent_strays { _ = @strays.remove(0) }
   while @join(seen.position) {}
+  skipped.size
 }
 
 fn Model.start(edit self, third: Seen) -> Bool {
@@ -100,7 +150,11 @@ fn Model.start(edit self, third: Seen) -> Bool {
   (first, second) = pair else return false
   if @groups.size == @options.max_candidates and not @make_room() { return false }
   @strays.retain(stray => stray != first and stray != second)
-  @groups.push(Group { members: [first, second, third] })
+  @groups.push(Group {
+    members: [first, second, third],
+    values: [first.number, second.number, third.number],
+  })
+
   true
 }
 
@@ -110,7 +164,7 @@ fn Model.make_room(edit self) -> Bool {
   short_count = @groups.count(group => not is_sweep(group, @options))
   choices = if short_count > @groups.size / 2 and not spare.is_empty() { spare } else { idle }
   loser = choices.max_by(group => group.waited) else return false
-  if is_sweep(loser, @options) { @finished.push(loser.numbers()) }
+  if is_sweep(loser, @options) { @finished.push(loser.contents()) }
   @groups.retain(group => group != loser)
   true
 }
@@ -120,7 +174,8 @@ fn Model.join(edit self, position: Int) -> Bool {
   var pair: (Group, Group)? = none
   for b in @groups {
     for a in @groups {
-      if are_rows(a, b, c) { pair = (a, b) }
+      gap_count = a.gap_count() + b.gap_count() + c.gap_count()
+      if are_rows(a, b, c) and gap_count <= @options.max_gaps { pair = (a, b) }
     }
   }
 
@@ -131,17 +186,20 @@ fn Model.join(edit self, position: Int) -> Bool {
   @groups.retain(group => group != a and group != b and group != c)
 
   // The third row confirms the block, as if the block had been there to take its numbers.
-  var confirmations = 0, previous = b.last_position()
+  var confirmations = 0, misses = 0, previous = b.last_position()
   for seen in c.members {
-    misses = (seen.position - previous - 1) / @options.patience
-    confirmations = if misses >= @options.max_misses { 1 } else { confirmations + 1 }
+    misses += (seen.position - previous - 1) / @options.patience + Int(not seen.skipped.is_empty())
+    if misses >= @options.max_misses { confirmations = 0 }
+    if seen.skipped.is_empty() { (confirmations, misses) = (confirmations + 1, 0) }
     previous = seen.position
   }
 
   @groups.push(Group {
     members: a.members + b.members + c.members,
-    row_sizes: c.row_sizes + [c.members.size],
+    values: a.values + b.values + c.values,
+    row_sizes: c.row_sizes + [c.values.size],
     confirmations,
+    misses: c.misses,
   })
 
   true
@@ -154,40 +212,41 @@ fn Model.predictions(self, ahead: Size) -> List<Int> {
     for edit group in groups {
       number = group.next() else continue
       numbers.push_unique(number)
-      group.members.push(Seen { position: @count, number })
+      group.values.push(number)
     }
   }
 
   numbers
 }
 
-fn Model.open_sweeps(self) -> List<List<Int>> {
+fn Model.open_sweeps(self) -> List<Contents> {
   @groups
     .filter(group => is_sweep(group, @options))
     .sorted_by(group => group.members[0].position)
-    .map(group => group.numbers())
+    .map(group => group.contents())
 }
 
 fn Model.stats(self) -> Stats {
-  in_sweeps = (@finished + @open_sweeps()).sum(sweep => sweep.size)
+  in_sweeps = (@finished + @open_sweeps()).sum(sweep => sweep.numbers.size)
   Stats { numbers: @count, in_sweeps, strays: @count - in_sweeps, hits: @hits, wasted: @wasted }
 }
 
 test "the tracker agrees with the model after every number" (seed: u64) {
   var rng = random.new(seed)
   options = any_options(edit rng)
-  var tracker = Tracker(options), model = Model { options }, finished = List<List<Int>>()
+  var tracker = Tracker(options), model = Model { options }, finished = List<Contents>()
   for number in any_stream(edit rng) {
-    if tracker.push(number).finished is some(sweep) { finished.push(sweep.expand()) }
-    model.push(number)
+    outcome = tracker.push(number)
+    if outcome.finished is some(sweep) { finished.push(contents_of(sweep)) }
+    expect outcome.skipped == model.push(number)
     expect finished == model.finished
-    expect tracker.open_sweeps().map(sweep => sweep.expand()) == model.open_sweeps()
+    expect tracker.open_sweeps().map(contents_of) == model.open_sweeps()
     expect tracker.predictions() == model.predictions(1)
     expect tracker.predictions(5) == model.predictions(5)
     expect tracker.stats() == model.stats()
   }
 
-  expect tracker.finish().map(sweep => sweep.expand()) == model.open_sweeps()
+  expect tracker.finish().map(contents_of) == model.open_sweeps()
   expect tracker.stats().wasted
     == model.wasted + model.groups.count(group => predicts(group, options))
 }

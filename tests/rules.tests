@@ -1,7 +1,7 @@
 // Checks the package's rules from outside, using only what a caller can see.
 
 import random
-import strides { Sweep, Tracker, untangle }
+import strides { Pattern, Sweep, Tracker, untangle }
 import ./streams { any_options, any_stream }
 
 test "each sweep expands to the numbers assigned to it, and the rest are the strays" (seed: u64) {
@@ -71,5 +71,27 @@ test "the hits are the numbers that were among the predictions" (seed: u64) {
     hits += Int(was_predicted)
     expect tracker.stats().hits == hits
     if tracker.stats().hit_rate() is some(rate) { expect 0.0 <= rate <= 1.0 }
+  }
+}
+
+test "a sweep's numbers and skipped values are its whole pattern, within the limits" (seed: u64) {
+  var rng = random.new(seed)
+  options = any_options(edit rng)
+  for sweep in untangle(any_stream(edit rng), options).sweeps {
+    gaps = sweep.pattern.gaps
+    expect gaps.size <= options.max_gaps
+    expect gaps.all(gap => gap.skipped <= options.max_skip and 0 < gap.after < sweep.pattern.size)
+
+    var values = List<Int>(), skipped = sweep.skipped_values()
+    for index, number in sweep.expand() {
+      if gaps.first_where(gap => gap.after == index) is some(gap) {
+        for _ in 0..gap.skipped { values.push(skipped.remove(0)) }
+      }
+
+      values.push(number)
+    }
+
+    expect skipped.is_empty()
+    expect values == Pattern { ..sweep.pattern, size: values.size, gaps: [] }.expand()
   }
 }

@@ -1,11 +1,13 @@
-// Generates busy streams, in which sweeps collide, pause and reach the ends of Int's range.
+// Generates busy streams, in which sweeps collide, pause, have holes and reach the ends of Int's
+// range.
 
 import random
 import strides { Options }
 import ./helpers { repeat, run }
 
 pub fn any_options(edit rng: random.Rng) -> Options {
-  if rng.below(4) == 0 { return Options {} }
+  max_skip = [0, 0, 1, 2, 4, 100][rng.below(6)]
+  if rng.below(4) == 0 { return Options { max_skip } }
   Options {
     max_candidates: 1 + rng.below(7),
     recent_strays: 2 + rng.below(10),
@@ -13,6 +15,8 @@ pub fn any_options(edit rng: random.Rng) -> Options {
     patience: 1 + rng.below(5),
     max_misses: 1 + rng.below(3),
     row_pause: [0, 3, 20, 1000][rng.below(4)],
+    max_skip,
+    max_gaps: [0, 1, 2, 3, 256, 256][rng.below(6)],
   }
 }
 
@@ -22,9 +26,11 @@ pub fn any_stream(edit rng: random.Rng) -> List<Int> {
   var current = 0
   switch_odds = 1 + rng.below(12)
   noise_odds = 2 + rng.below(30)
+  has_holes = rng.below(2) == 0
   for _ in 0..300 {
     if rng.below(switch_odds) == 0 { current = rng.below(sources.size) }
-    if sources[current].is_empty() { sources[current] = any_sweep(edit rng, range) }
+    if sources[current].is_empty() { sources[current] = any_sweep(edit rng, range, has_holes) }
+
     numbers.push(
       if rng.below(noise_odds) == 0 { rng.below(range) } else { sources[current].remove(0) }
     )
@@ -36,11 +42,24 @@ pub fn any_stream(edit rng: random.Rng) -> List<Int> {
   numbers.map(number => number *% scale +% shift)
 }
 
-fn any_sweep(edit rng: random.Rng, range: Int) -> List<Int> {
-  var numbers = run(rng.below(range), rng.below(7) - 3, 2 + rng.below(6))
+fn any_sweep(edit rng: random.Rng, range: Int, has_holes: Bool) -> List<Int> {
+  // A row has to be wider to skip before it's in a block.
+  width = 2 + rng.below(if has_holes { 12 } else { 6 })
+  var numbers = run(rng.below(range), rng.below(7) - 3, width)
   for _ in 0..rng.below(3) {
     numbers = repeat(numbers, rng.below(range) - range / 2, 2 + rng.below(3))
   }
 
-  numbers
+  if not has_holes { return numbers }
+
+  // Holes that avoid a row's first numbers and its last are likelier to leave a block.
+  is_gentle = rng.below(2) == 0
+  hole_odds = 2 + rng.below(8)
+  var kept = List<Int>()
+  for index, number in numbers {
+    may_go = if is_gentle { 5 <= index % width < width - 1 } else { index > 0 }
+    if not (may_go and rng.below(hole_odds) == 0) { kept.push(number) }
+  }
+
+  kept
 }
