@@ -218,7 +218,7 @@ pub fn Candidate.has_stopped(self, now: Size, options: Options) -> Bool {
   is_stop(@misses, @sweep.last_position, now, options)
 }
 
-pub fn Candidate.is_predicting(self, now: Size, options: Options) -> Bool {
+pub inline fn Candidate.is_predicting(self, now: Size, options: Options) -> Bool {
   spec is_trusted =
     @confirmations() >= options.confirmations and @misses_by(now, options) < options.max_misses
   claim result == (is_trusted and @expected is not none)

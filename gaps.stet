@@ -17,9 +17,17 @@ pub spec fn skipped_before(gaps: [Gap], index: Int) -> Int {
   gaps.sum(gap => if gap.after <= index { gap.skipped } else { 0 })
 }
 
-// Returns a row's gaps as they are in a block that has some numbers before that row.
-pub fn moved_on(gaps: [Gap], count: Size) -> List<Gap> {
-  proved require every gap in gaps { gap.after + count <= Size.largest() }
+// Requiring this of just the last gap saves testing the order of the whole list.
+pub fn add_gap(edit gaps: Gaps, gap: Gap) {
+  require gaps.is_empty() or gaps[gaps.size - 1].after < gap.after
 
-  gaps.map(gap => Gap { ..gap, after: gap.after + count })
+  gaps.push(gap)
+}
+
+// Adds a row's gaps to those of a block that has `count` numbers before that row.
+pub fn add_row_gaps(edit gaps: Gaps, row: Gaps, count: Size) {
+  proved require every gap in gaps { gap.after < count }
+  proved require every gap in row { gap.after + count <= Size.largest() }
+
+  for gap in row { add_gap(edit gaps, Gap { ..gap, after: gap.after + count }) }
 }

@@ -1,6 +1,6 @@
 // A pattern, tied to the part of the stream that it describes.
 
-import ./gaps { Gap, moved_on }
+import ./gaps { Gap, Gaps, add_gap, add_row_gaps }
 import ./line { Entry, in_stream_order, steady_step }
 import ./options { SkipCount }
 import ./pattern { Pattern, Rows }
@@ -72,7 +72,7 @@ internal fn Sweep.ahead(self, step: Size) -> Int? {
 }
 
 // Adds the number that the pattern goes on to, after passing over some values or none.
-internal fn Sweep.add(edit self, entry: Entry, skipped: SkipCount) {
+internal inline fn Sweep.add(edit self, entry: Entry, skipped: SkipCount) {
   proved require @last_position < entry.position < Size.largest()
     and entry.number == @pattern.exact_at(@pattern.size + skipped)
   claim @members == old @members + [entry]
@@ -81,7 +81,7 @@ internal fn Sweep.add(edit self, entry: Entry, skipped: SkipCount) {
   @members = proof_only(@members + [entry])
   @arrivals = proof_only(@arrivals + [Arrival { position: entry.position, is_skip: skipped > 0 }])
   if skipped > 0 {
-    @pattern.gaps.push(Gap { after: @pattern.size, skipped })
+    add_gap(edit @pattern.gaps, Gap { after: @pattern.size, skipped })
   } else {
     @confirmed += 1
   }
@@ -185,7 +185,9 @@ internal fn Sweep.of_rows(first: Sweep, second: Sweep, third: Sweep, max_gaps: I
   row = first.pattern
   nesting = row.nesting + [Rows { size: first.length, offset }]
   two_rows = row.size + second.pattern.size
-  gaps = row.gaps + moved_on(second.pattern.gaps, row.size) + moved_on(third.pattern.gaps, two_rows)
+  var gaps: Gaps = row.gaps
+  add_row_gaps(edit gaps, second.pattern.gaps, row.size)
+  add_row_gaps(edit gaps, third.pattern.gaps, two_rows)
   Sweep {
     pattern: Pattern { ..row, size: two_rows + third.pattern.size, nesting, gaps },
     first_position: first.first_position,

@@ -443,7 +443,8 @@ fn Tracker.find_skip(self, number: Int) -> Skip? {
 }
 
 // Gives a candidate a number that it expects or may skip to, and returns whether that was a hit.
-fn Tracker.extend(edit self, index: Size, number: Int, skipped: SkipCount) -> Bool {
+// It's inline so that an expected number pays nothing for skipping.
+inline fn Tracker.extend(edit self, index: Size, number: Int, skipped: SkipCount) -> Bool {
   proved require @now < Size.largest()
   proved require index < @candidates.size
     and if skipped == 0 {
@@ -512,8 +513,9 @@ fn Tracker.add_stray(edit self, number: Int) {
 }
 
 // Completes the outcome for a candidate that has just taken a number. The number may have ended a
-// block's third row, and that block may be the third of its own kind.
-fn Tracker.settle(
+// block's third row, and that block may be the third of its own kind. It's inline since
+// copying the outcome would take a fifth of a number's time.
+inline fn Tracker.settle(
   edit self,
   taker: Size,
   take outcome: Outcome,
