@@ -6,7 +6,7 @@
 import ./gaps { GapSize }
 import ./line { Entry }
 import ./options { NonNegative, Options }
-import ./sweep { Arrival, Sweep, starting_size }
+import ./sweep { Arrival, Sweep, count_unskipped, starting_size }
 
 pub type Candidate {
   pub readonly sweep: Sweep,
@@ -44,6 +44,12 @@ pub spec fn stops_before(arrivals: [Arrival], later: Int, options: Options) -> B
 // to. A pause counts even if it was before the sweep was recognized, in its first three numbers or
 // in a block's first three rows.
 pub spec fn streak_of(arrivals: [Arrival], options: Options) -> Int {
+  claim 0 <= result <= count_unskipped(arrivals) <= arrivals.size
+  claim if arrivals.last() is some(last) and not last.is_skip { result >= 1 }
+  claim every index in arrivals.size - result + 1..arrivals.size {
+    not stops_before(arrivals[..index], arrivals[index].position, options)
+  }
+
   last = arrivals.last() else return 0
   earlier = arrivals[..arrivals.size - 1]
   if last.is_skip {
@@ -60,10 +66,26 @@ pub spec fn Candidate.has_true_streak(self, options: Options) -> Bool {
   @streak == streak_of(@sweep.arrivals, options) and @misses == misses_of(@sweep.arrivals, options)
 }
 
+proof fn skips_are_misses(arrivals: [Arrival], options: Options) {
+  require arrivals.size > 0, not arrivals[0].is_skip
+  require every index in 1..arrivals.size {
+    arrivals[index - 1].position < arrivals[index].position
+  }
+
+  spec misses = misses_of(arrivals, options)
+  claim any index in max(0, arrivals.size - 1 - misses)..arrivals.size {
+    not arrivals[index].is_skip
+  }
+
+  if arrivals[arrivals.size - 1].is_skip {
+    skips_are_misses(arrivals[..arrivals.size - 1], options)
+  }
+}
+
 proof fn streak_of_joined(earlier: [Arrival], later: [Arrival], options: Options) {
   require later.size > 0, not later[0].is_skip
 
-  spec is_unbroken = streak_of(later, options) == later.count(each => not each.is_skip)
+  spec is_unbroken = streak_of(later, options) == count_unskipped(later)
     and not stops_before(earlier, later[0].position, options)
   claim misses_of(earlier + later, options) == misses_of(later, options)
   claim streak_of(earlier + later, options)
@@ -91,6 +113,7 @@ pub fn Candidate.start(first: Entry, second: Entry, third: Entry, options: Optio
   proved require first.position < second.position < third.position < Size.largest()
   proved require second.number - first.number == third.number - second.number
   claim result.sweep.members == [first, second, third] and result.has_true_streak(options)
+  claim result.sweep.is_within(options)
 
   var streak: Size = 3
   if is_stop(0, first.position, second.position, options) { streak = 2 }
@@ -140,6 +163,7 @@ pub fn Candidate.confirm(edit self, entry: Entry, options: Options) {
     and @expected == entry.number
   proved require @has_true_streak(options)
   claim @sweep.members == old @sweep.members + [entry] and @has_true_streak(options)
+  claim @sweep.pattern.gaps == old @sweep.pattern.gaps and @misses == 0
 
   // What confirmed it before it stopped no longer counts.
   spec had_stopped = stops_before(old @sweep.arrivals, entry.position, options)
@@ -166,9 +190,17 @@ pub spec fn Candidate.may_skip(
 
 // Returns the fewest values that it may pass over to reach a number.
 pub fn Candidate.shortest_skip(self, number: Int, now: Size, options: Options) -> GapSize? {
+  claim if result is some(skipped) { @may_skip(skipped, number, now, options) }
+  claim every skipped: Int {
+    if @may_skip(skipped, number, now, options) { result is some(fewest) and fewest <= skipped }
+  }
+
   if @sweep.gap_count() >= options.max_gaps or not @is_predicting(now, options) { return none }
 
-  for skipped in 1..=options.max_skip {
+  for skipped in 1..options.max_skip + 1 {
+    invariant @sweep.pattern.goes_on_for(skipped)
+    invariant every fewer in 1..skipped { not @may_skip(fewer, number, now, options) }
+
     // It can't pass over a value that doesn't fit in an Int.
     value = try @sweep.ahead(skipped)
     if value == number { return skipped }
@@ -183,6 +215,12 @@ pub fn Candidate.skip(edit self, entry: Entry, skipped: GapSize, options: Option
     and @may_skip(skipped, entry.number, entry.position, options)
   proved require @has_true_streak(options)
   claim @sweep.members == old @sweep.members + [entry] and @has_true_streak(options)
+  claim if (old @sweep).is_within(options) { @sweep.is_within(options) }
+
+  // It's one miss on top of the others, and no confirmation.
+  claim @misses == (old self).misses_by(entry.position, options) + 1
+  claim @confirmations()
+    == if @misses < options.max_misses { (old self).confirmations() } else { 0 }
 
   @misses += @wait(entry.position) / options.patience + 1
   if @misses >= options.max_misses { @streak = 0 }
@@ -230,6 +268,15 @@ pub inline fn Candidate.is_predicting(self, now: Size, options: Options) -> Bool
     every index in members.size - options.confirmations + 1..members.size {
       not stops_before(@sweep.arrivals[..index], members[index].position, options)
     }
+  }
+
+  // Nor does it live on skips: one of its last `max_misses` numbers was the one that it expected.
+  claim if result and @has_true_streak(options) and @sweep.last_position < now {
+    any index in max(0, members.size - options.max_misses)..members.size {
+      not @sweep.arrivals[index].is_skip
+    }
+  } by {
+    skips_are_misses(@sweep.arrivals, options)
   }
 
   @confirmations() >= options.confirmations

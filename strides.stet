@@ -53,6 +53,9 @@ pub fn untangle(numbers: [Int], options: Options = Options {}) -> Report {
   // None of them is too short, by the caller's options.
   claim every each in result.sweeps { each.pattern.size >= 3 + options.confirmations }
 
+  // Nor does any have more gaps, or a longer one, than those allow.
+  claim every each in result.sweeps { each.is_within(options) }
+
   // The counts agree with that.
   claim result.stats.numbers == numbers.size
   claim result.stats.in_sweeps == result.sweeps.sum(each => each.pattern.size)

@@ -62,6 +62,9 @@ pub type Tracker {
   claim @prediction_count <= @now
   // Memory doesn't grow with the stream.
   claim @candidates.size <= @options.max_candidates and @strays.size <= @options.recent_strays
+  // No sweep has more gaps, or a longer one, than the options allow.
+  claim every each in @candidates { each.sweep.is_within(@options) }
+  claim every sweep in @finished { sweep.is_within(@options) }
   // What's held came before the next number, so adding that keeps a sweep in order.
   claim in_stream_order(@strays) and every stray in @strays { stray.position < @now }
   claim every each in @candidates { each.sweep.last_position < @now }
@@ -148,6 +151,11 @@ spec fn Tracker.predicts_next(self, number: Int) -> Bool {
   }
 }
 
+// Whether some sweep may reach a number by passing over this many values.
+spec fn Tracker.may_skip(self, skipped: Int, number: Int) -> Bool {
+  any each in @candidates { each.may_skip(skipped, number, @now, @options) }
+}
+
 // Whether a number is one of the next `ahead` of a sweep that predicts.
 spec fn Tracker.predicts_within(self, number: Int, ahead: Int) -> Bool {
   any each in @candidates {
@@ -207,7 +215,17 @@ pub fn Tracker.push(edit self, number: Int) -> Outcome {
   claim result.updates(old @ids, @ids)
 
   // A number that a candidate expects is never left as a stray.
-  claim if (old @candidates).any(each => each.expected == number) { result.candidate is not none }
+  spec is_expected = (old @candidates).any(each => each.expected == number)
+  claim if is_expected { result.candidate is not none and result.skipped == 0 }
+
+  // Nor is one that a sweep may skip to, and no other skip is shorter than the one that's made.
+  claim if result.skipped > 0 {
+    result.candidate is not none and (old self).may_skip(result.skipped, number)
+  }
+
+  claim every skipped: Int {
+    if not is_expected and (old self).may_skip(skipped, number) { 0 < result.skipped <= skipped }
+  }
 
   // Nor is one that lines up with two recent strays, if there's a place for the three.
   claim every line: Line {
@@ -228,6 +246,8 @@ pub fn Tracker.push(edit self, number: Int) -> Outcome {
       matching_is_as_told(sweep, @stream, @ids)
     }
   }
+
+  claim if result.finished is some(sweep) { sweep.is_within(@options) }
 
   // The hits are just the numbers that were predicted.
   claim result.is_hit == (old self).predicts_next(number)
@@ -328,7 +348,7 @@ pub fn Tracker.finish(edit self) -> List<Sweep> {
   claim @stream == old @stream and @candidates.is_empty() and @strays.is_empty()
   claim is_permutation(@finished, old @finished + result)
   claim is_permutation(result, (old self).unfinished()) and in_starting_order(result)
-  claim @ids == old @ids
+  claim @ids == old @ids and every sweep in result { sweep.is_within(@options) }
   claim every sweep in result { sweep.is_as_told(@stream, @ids) } by {
     matching_is_as_told(sweep, @stream, @ids)
   }
@@ -355,6 +375,7 @@ pub fn Tracker.open_sweeps(self) -> List<Sweep> {
   claim never panics
   claim terminates
   claim is_permutation(result, @unfinished()) and in_starting_order(result)
+  claim every sweep in result { sweep.is_within(@options) }
   claim every sweep in result { sweep.is_as_told(@stream, @ids) } by {
     matching_is_as_told(sweep, @stream, @ids)
   }
@@ -426,10 +447,32 @@ fn Tracker.find_expecting(self, number: Int) -> Size? {
 
 // Looks for the shortest skip to a number, and then the sweep that had a number most recently.
 fn Tracker.find_skip(self, number: Int) -> Skip? {
+  claim if result is some(skip) {
+    skip.index < @candidates.size
+      and @candidates[skip.index].may_skip(skip.skipped, number, @now, @options)
+  }
+
+  claim every skipped: Int {
+    if @may_skip(skipped, number) { result is some(skip) and skip.skipped <= skipped }
+  }
+
   if @options.max_skip == 0 { return none }
 
   var best: Skip? = none
   for index, each in @candidates {
+    invariant if best is some(skip) {
+      skip.index < @candidates.size
+        and @candidates[skip.index].may_skip(skip.skipped, number, @now, @options)
+    }
+
+    invariant every at in 0..index {
+      every count: Int {
+        if @candidates[at].may_skip(count, number, @now, @options) {
+          best is some(skip) and skip.skipped <= count
+        }
+      }
+    }
+
     skipped = each.shortest_skip(number, @now, @options) else continue
     if best is some(rival)
         and (rival.skipped, @candidates[rival.index].wait(@now)) < (skipped, each.wait(@now)) {
@@ -575,12 +618,13 @@ fn Tracker.make_room(edit self) -> Sweep? {
 fn Tracker.find_block(self, third: Size) -> Block? {
   require third < @candidates.size
   claim if result is some(block) { block.third == third and block.is_among(@candidates) }
+  claim if result is some(block) { block.sweep.is_within(@options) }
 
   last_row = @candidates[third].sweep
   for second, middle in reverse @candidates {
     if not last_row.repeats(middle.sweep) { continue }
     for first, top in reverse @candidates {
-      if Sweep.of_rows(top.sweep, middle.sweep, last_row, @options.max_gaps) is some(sweep) {
+      if Sweep.of_rows(top.sweep, middle.sweep, last_row, @options) is some(sweep) {
         return Block { sweep, first, second, third }
       }
     }
@@ -591,7 +635,7 @@ fn Tracker.find_block(self, third: Size) -> Block? {
 
 // Replaces three rows with their block, which becomes the newest candidate.
 fn Tracker.join_rows(edit self, block: Block) {
-  proved require block.is_among(@candidates)
+  proved require block.is_among(@candidates) and block.sweep.is_within(@options)
   proved require @took_latest(block.third) and @earlier_predictions(block.third) < @now
   claim @candidates.size == old @candidates.size - 2 and @took_latest(@candidates.size - 1)
   claim @earlier_predictions(@candidates.size - 1) == (old self).earlier_predictions(block.third)
