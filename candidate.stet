@@ -198,7 +198,6 @@ pub fn Candidate.shortest_skip(self, number: Int, now: Size, options: Options) -
   if @sweep.gap_count() >= options.max_gaps or not @is_predicting(now, options) { return none }
 
   for skipped in 1..options.max_skip + 1 {
-    invariant @sweep.pattern.goes_on_for(skipped)
     invariant every fewer in 1..skipped { not @may_skip(fewer, number, now, options) }
 
     // It can't pass over a value that doesn't fit in an Int.

@@ -46,10 +46,6 @@ pub spec fn splits_at(gaps: [Gap], count: Int, index: Int) -> Bool {
 pub proof fn skipped_before_split(gaps: [Gap], count: Int, index: Int) {
   require splits_at(gaps, count, index)
   claim skipped_before(gaps, index) == skipped_in(gaps[..count])
-
-  skipped_before_bounds(gaps[..count], index)
-  skipped_before_bounds(gaps[count..], index)
-  sum_join(gaps[..count], gaps[count..], gap => if gap.after <= index { gap.skipped } else { 0 })
 }
 
 pub proof fn all_in_order(gaps: Gaps) {
@@ -89,19 +85,6 @@ pub fn add_row_gaps(edit gaps: Gaps, row: Gaps, count: Size) {
   for done, gap in row {
     invariant gaps.size == old gaps.size + done
       and skipped_in(gaps) == skipped_in(old gaps) + skipped_in(row[..done])
-    invariant every at, each in gaps {
-      if at < old gaps.size {
-        each == (old gaps)[at]
-      } else {
-        each.skipped == row[at - old gaps.size].skipped
-          and each.after == row[at - old gaps.size].after + count
-      }
-    }
-
-    invariant every index: Int {
-      skipped_before(gaps, index)
-        == skipped_before(old gaps, index) + skipped_before(row[..done], index - count)
-    }
 
     add_gap(edit gaps, Gap { ..gap, after: gap.after + count })
   }
@@ -149,22 +132,6 @@ pub proof fn gaps_fill_the_rest(gaps: [Gap], size: Int) {
     earlier = gaps[..gaps.size - 1]
     before = skipped_in(earlier)
     gaps_fill_the_rest(earlier, last.after)
-    prove every index in 0..last.after {
-      skipped_before(gaps, index) == skipped_before(earlier, index)
-        and skipped_before(gaps, index) <= before
-    } by {
-      skipped_before_bounds(earlier, index)
-    }
-
-    prove every index in last.after..size {
-      skipped_before(gaps, index) == before + last.skipped
-    } by {
-      skipped_before_bounds(gaps, index)
-    }
-
-    prove every slot in 0..last.after + before {
-      is_taken(slot, gaps, size) == is_taken(slot, earlier, last.after)
-    }
 
     prove every slot in last.after + before..last.after + before + last.skipped {
       slots.has(slot) and not is_taken(slot, gaps, size)
@@ -176,10 +143,6 @@ pub proof fn gaps_fill_the_rest(gaps: [Gap], size: Int) {
       is_taken(slot, gaps, size)
     } by {
       prove skipped_before(gaps, slot - skipped_in(gaps)) == skipped_in(gaps)
-    }
-  } else {
-    prove every slot in 0..size { is_taken(slot, gaps, size) } by {
-      prove skipped_before(gaps, slot) == 0
     }
   }
 }

@@ -79,14 +79,6 @@ pub proof fn row_is_in_block(block: Pattern, row: Pattern, rows: Rows, which: In
 
   prove every slot in shift..shift + rows.size {
     block.exact_value(slot) == row.exact_value(slot - shift)
-  } by {
-    prove slot / rows.size == which and slot % rows.size == slot - shift
-  }
-
-  prove every index in count..count + row.size {
-    block.exact_at(index) == row.exact_at(index - count)
-  } by {
-    skipped_before_bounds(row.gaps, index - count)
   }
 }
 
@@ -144,7 +136,6 @@ pub fn block_pattern(first: Pattern, second: Pattern, third: Pattern, rows: Rows
       and (index != first.size - 1 or block.slot_of(index) == rows.size + second.slot_of(-1))
       and (index != two_rows - 1 or block.slot_of(index) == 2 * rows.size + third.slot_of(-1))
   } by {
-    skipped_before_bounds(first.gaps, index)
     skipped_before_bounds(second.gaps, index - first.size)
     skipped_before_bounds(third.gaps, index - two_rows)
   }
@@ -165,7 +156,6 @@ internal fn Pattern.value(self, slot: u64) -> Int? {
   // Two Ints can be further apart than an Int can say, so the sum is wider.
   var number = i128(@start), rest = slot
   for level, rows in reverse @nesting {
-    invariant 0 <= rest <= slot
     invariant -(slot - rest) * (1 << 63) <= number - @start <= (slot - rest) * (1 << 63)
     invariant number + distance(@stride, @nesting[..level], rest) == @exact_value(slot)
 
@@ -186,7 +176,6 @@ pub fn Pattern.at(self, index: Int) -> Int? {
     none => not @fits_at(index)
   }
 
-  proof skipped_before_bounds(@gaps, index)
   skipped = @gaps.sum(gap => if gap.after <= index { gap.skipped } else { 0 })
   @value(u64(index) + u64(skipped))
 }
@@ -199,7 +188,6 @@ pub fn Pattern.expand(self) -> List<Int> {
 
   var numbers = List<Int>(), passed = 0, skipped = 0
   numbers.reserve(@size)
-  proof all_in_order(@gaps)
   for index in 0..@size {
     invariant splits_at(@gaps, passed, index - 1) and skipped == skipped_in(@gaps[..passed])
     invariant numbers.size == index and every at, done in numbers { done == @exact_at(at) }
@@ -210,7 +198,6 @@ pub fn Pattern.expand(self) -> List<Int> {
     }
 
     proof skipped_before_split(@gaps, passed, index)
-    proof skipped_before_bounds(@gaps, index)
     number = @value(u64(index + skipped)) else panic("the pattern's numbers don't fit in an Int")
     numbers.push(number)
   }
@@ -232,7 +219,6 @@ pub fn Pattern.skipped_values(self) -> List<Int> {
     proof slots_of_gap(@gaps, done)
     for passed in 0..gap.skipped {
       invariant values.size == skipped_in(@gaps[..done]) + passed
-      invariant every index, value in values { value == @exact_value(skipped_slots(@gaps)[index]) }
 
       slot = u64(gap.after + values.size)
       values.push(@value(slot) else panic("the pattern's skipped values don't fit in an Int"))

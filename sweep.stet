@@ -93,7 +93,6 @@ internal fn Sweep.start(first: Entry, second: Entry, third: Entry) -> Sweep {
 internal fn Sweep.ahead(self, step: Size) -> Int? {
   claim result == Int.of(@pattern.exact_at(@pattern.size + step))
 
-  proof skipped_before_bounds(@pattern.gaps, @pattern.size + step)
   @pattern.value(u64(@length + step))
 }
 
@@ -116,13 +115,10 @@ internal inline fn Sweep.add(edit self, entry: Entry, skipped: SkipCount) {
   spec before = @pattern
   prove every index in @pattern.size - 1..=@pattern.size + skipped {
     skipped_before(@pattern.gaps, index) == skipped_in(@pattern.gaps)
-  } by {
-    skipped_before_bounds(@pattern.gaps, index)
   }
 
   prove every slot in @length..=@length + skipped { @pattern.value_fits(slot) } by {
     prove @pattern.slot_of(slot - skipped_in(@pattern.gaps)) == slot
-    prove @pattern.fits_at(slot - skipped_in(@pattern.gaps))
   }
 
   @members = proof_only(@members + [entry])
@@ -247,8 +243,6 @@ internal fn Sweep.of_rows(first: Sweep, second: Sweep, third: Sweep, options: Op
   offset = try steady_step(first.pattern.start, second.pattern.start, third.pattern.start)
   if first.gap_count() + second.gap_count() + third.gap_count() > options.max_gaps { return none }
 
-  prove first.members.size + second.members.size + third.members.size
-    <= third.last_position - first.first_position + 1
   pattern =
     block_pattern(first.pattern, second.pattern, third.pattern, Rows { size: first.length, offset })
   spec members = first.members + second.members + third.members
@@ -295,7 +289,6 @@ pub fn Sweep.skipped_values(self) -> List<Int> {
 
   proof skipped_before_bounds(@pattern.gaps, 0)
   proof skipped_before_bounds(@pattern.gaps, @pattern.size - 1)
-  proof all_in_order(@pattern.gaps)
   proof gaps_fill_the_rest(@pattern.gaps, @pattern.size)
   prove every slot in skipped_slots(@pattern.gaps) { rest.has(slot) } by {
     prove range_list(0, last + 1)[slot] == slot

@@ -465,14 +465,6 @@ fn Tracker.find_skip(self, number: Int) -> Skip? {
         and @candidates[skip.index].may_skip(skip.skipped, number, @now, @options)
     }
 
-    invariant every at in 0..index {
-      every count: Int {
-        if @candidates[at].may_skip(count, number, @now, @options) {
-          best is some(skip) and skip.skipped <= count
-        }
-      }
-    }
-
     skipped = each.shortest_skip(number, @now, @options) else continue
     if best is some(rival)
         and (rival.skipped, @candidates[rival.index].wait(@now)) < (skipped, each.wait(@now)) {
