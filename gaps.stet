@@ -7,9 +7,10 @@ pub const longest_gap = 100
 
 pub type GapSize = Int where 1 <= it <= longest_gap
 
-// Values in a row that were skipped, after a certain count of the sweep's numbers.
+// How many of a sweep's numbers came before a skip, and how many values it passed over.
 pub data Gap { after: Size, skipped: GapSize }
 
+// They're in order, so a pattern expands in one pass.
 pub type Gaps = List<Gap> where every index in 1..it.size { it[index - 1].after < it[index].after }
 
 // How many values were skipped before the number at an index.
@@ -33,11 +34,6 @@ pub proof fn skipped_before_bounds(gaps: [Gap], index: Int) {
   claim if (every gap in gaps { gap.after > index }) { skipped_before(gaps, index) == 0 }
 }
 
-pub proof fn skipped_before_rises(gaps: [Gap], earlier: Int, later: Int) {
-  require earlier <= later
-  claim skipped_before(gaps, earlier) <= skipped_before(gaps, later)
-}
-
 // Whether the first `count` gaps are just those before the number at an index.
 pub spec fn splits_at(gaps: [Gap], count: Int, index: Int) -> Bool {
   0 <= count <= gaps.size and every at, gap in gaps { (gap.after <= index) == (at < count) }
@@ -46,12 +42,6 @@ pub spec fn splits_at(gaps: [Gap], count: Int, index: Int) -> Bool {
 pub proof fn skipped_before_split(gaps: [Gap], count: Int, index: Int) {
   require splits_at(gaps, count, index)
   claim skipped_before(gaps, index) == skipped_in(gaps[..count])
-}
-
-pub proof fn all_in_order(gaps: Gaps) {
-  claim every later in 0..gaps.size {
-    every earlier in 0..later { gaps[earlier].after < gaps[later].after }
-  }
 }
 
 // Requiring this of just the last gap saves testing the order of the whole list.

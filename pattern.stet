@@ -3,8 +3,8 @@
 import bytes { Bytes }
 import json { Json }
 import ./gaps {
-  Gaps, add_row_gaps, all_in_order, longest_gap, skipped_before, skipped_before_bounds,
-  skipped_before_rises, skipped_before_split, skipped_in, skipped_slots, slots_of_gap, splits_at,
+  Gaps, longest_gap, skipped_before, skipped_before_split, skipped_in, skipped_slots, slots_of_gap,
+  splits_at,
 }
 
 pub type Positive = Int where it >= 1
@@ -53,98 +53,6 @@ pub spec fn Pattern.fits_at(self, index: Int) -> Bool { @value_fits(@slot_of(ind
 // Whether it can go on for this many more numbers, without reaching one that doesn't fit in an Int.
 pub spec fn Pattern.goes_on_for(self, count: Int) -> Bool {
   every index in @size..@size + count { @fits_at(index) }
-}
-
-// Whether a block has a row's gaps, once it has had `count` numbers in `shift` slots.
-pub spec fn Pattern.has_gaps_of(self, row: Pattern, count: Int, shift: Int) -> Bool {
-  every index in count - 1..count + row.size {
-    @slot_of(index) == shift + row.slot_of(index - count)
-  }
-}
-
-// A block repeats each of its rows, with its gaps. `which` counts the rows from 0.
-pub proof fn row_is_in_block(block: Pattern, row: Pattern, rows: Rows, which: Int, count: Int) {
-  spec shift = which * rows.size
-
-  require which >= 0, rows.size == row.size + skipped_in(row.gaps)
-  require block.nesting == row.nesting + [rows], block.stride == row.stride
-  require row.start == block.start + which * rows.offset, block.has_gaps_of(row, count, shift)
-  require row.fits_before(rows.size)
-
-  claim every slot in shift..shift + rows.size { block.value_fits(slot) }
-  claim every index in count..count + row.size {
-    block.exact_at(index) == row.exact_at(index - count)
-      and block.follows_gap(index) == row.follows_gap(index - count)
-  }
-
-  prove every slot in shift..shift + rows.size {
-    block.exact_value(slot) == row.exact_value(slot - shift)
-  }
-}
-
-// Whether it covers this many values, which all fit in an Int, and has no gap at either end.
-pub spec fn Pattern.covers(self, length: Int) -> Bool {
-  length == @size + skipped_in(@gaps)
-    and @fits_before(length)
-    and every gap in @gaps { 0 < gap.after < @size }
-}
-
-// Whether a block has a row's numbers, and its gaps between them, after `count` others.
-pub spec fn Pattern.has_row(self, row: Pattern, count: Int) -> Bool {
-  every index in count..count + row.size {
-    @exact_at(index) == row.exact_at(index - count)
-      and @follows_gap(index) == row.follows_gap(index - count)
-  }
-}
-
-// Describes three rows as one block.
-pub fn block_pattern(first: Pattern, second: Pattern, third: Pattern, rows: Rows) -> Pattern {
-  proved require first.covers(rows.size) and second.covers(rows.size) and third.covers(rows.size)
-  proved require first.stride == second.stride == third.stride
-    and first.nesting == second.nesting == third.nesting
-  proved require second.start - first.start == rows.offset == third.start - second.start
-  proved require first.size + second.size + third.size <= Size.largest()
-    and first.size > 0
-    and second.size > 0
-    and third.size > 0
-  claim result.size == first.size + second.size + third.size and result.covers(3 * rows.size)
-  claim result.nesting == first.nesting + [rows]
-  claim result.has_row(first, 0)
-    and result.has_row(second, first.size)
-    and result.has_row(third, first.size + second.size)
-  claim result.slot_of(first.size + second.size) == 2 * rows.size
-  claim result.gaps.size == first.gaps.size + second.gaps.size + third.gaps.size
-  claim every gap in result.gaps {
-    any each in first.gaps + second.gaps + third.gaps { each.skipped == gap.skipped }
-  }
-
-  two_rows = first.size + second.size
-  var gaps: Gaps = first.gaps
-  add_row_gaps(edit gaps, second.gaps, first.size)
-  add_row_gaps(edit gaps, third.gaps, two_rows)
-  block = Pattern { ..first, size: two_rows + third.size, nesting: first.nesting + [rows], gaps }
-
-  prove every index in -1..block.size {
-    block.slot_of(index)
-        == if index < first.size {
-          first.slot_of(index)
-        } else if index < two_rows {
-          rows.size + second.slot_of(index - first.size)
-        } else {
-          2 * rows.size + third.slot_of(index - two_rows)
-        }
-      and (index != first.size - 1 or block.slot_of(index) == rows.size + second.slot_of(-1))
-      and (index != two_rows - 1 or block.slot_of(index) == 2 * rows.size + third.slot_of(-1))
-  } by {
-    skipped_before_bounds(second.gaps, index - first.size)
-    skipped_before_bounds(third.gaps, index - two_rows)
-  }
-
-  proof skipped_before_bounds(third.gaps, 0)
-  proof row_is_in_block(block, first, rows, 0, 0)
-  proof row_is_in_block(block, second, rows, 1, first.size)
-  proof row_is_in_block(block, third, rows, 2, two_rows)
-  block
 }
 
 // Returns the value in a slot, or none if it doesn't fit in an Int. The gaps can put the slot of a

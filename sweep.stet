@@ -1,12 +1,13 @@
 // A pattern, tied to the part of the stream that it describes.
 
+import ./block { block_pattern }
 import ./gaps {
-  Gap, Gaps, add_gap, add_row_gaps, all_in_order, are_within, gaps_fill_the_rest, is_taken,
-  longest_gap, skipped_before, skipped_before_bounds, skipped_in, skipped_slots,
+  Gap, add_gap, are_within, gaps_fill_the_rest, is_taken, longest_gap, skipped_before,
+  skipped_before_bounds, skipped_in, skipped_slots,
 }
 import ./line { Entry, in_stream_order, steady_step }
 import ./options { Options, SkipCount }
-import ./pattern { Pattern, Rows, block_pattern }
+import ./pattern { Pattern, Rows }
 
 // Two numbers always make a progression, so it takes three to start one.
 pub const starting_size = 3
@@ -243,8 +244,9 @@ internal fn Sweep.of_rows(first: Sweep, second: Sweep, third: Sweep, options: Op
   offset = try steady_step(first.pattern.start, second.pattern.start, third.pattern.start)
   if first.gap_count() + second.gap_count() + third.gap_count() > options.max_gaps { return none }
 
-  pattern =
-    block_pattern(first.pattern, second.pattern, third.pattern, Rows { size: first.length, offset })
+  rows = Rows { size: first.length, offset }
+  pattern = block_pattern(first.pattern, second.pattern, third.pattern, rows)
+
   spec members = first.members + second.members + third.members
   spec arrivals = first.arrivals + second.arrivals + third.arrivals
   proof depth_is_limited(pattern.size, pattern.nesting.size)
@@ -252,6 +254,7 @@ internal fn Sweep.of_rows(first: Sweep, second: Sweep, third: Sweep, options: Op
   prove every index, member in members { member.number == pattern.exact_at(index) }
   prove every index, arrival in arrivals { arrival.is_skip == pattern.follows_gap(index) }
   prove arrivals[first.pattern.size + second.pattern.size..] == third.arrivals
+
   Sweep {
     pattern,
     first_position: first.first_position,

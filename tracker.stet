@@ -218,13 +218,13 @@ pub fn Tracker.push(edit self, number: Int) -> Outcome {
   spec is_expected = (old @candidates).any(each => each.expected == number)
   claim if is_expected { result.candidate is not none and result.skipped == 0 }
 
-  // Nor is one that a sweep may skip to, and no other skip is shorter than the one that's made.
-  claim if result.skipped > 0 {
-    result.candidate is not none and (old self).may_skip(result.skipped, number)
-  }
-
+  // Nor is one that a sweep may skip to. The skip is one that's allowed, and none is shorter.
   claim every skipped: Int {
     if not is_expected and (old self).may_skip(skipped, number) { 0 < result.skipped <= skipped }
+  }
+
+  claim if result.skipped > 0 {
+    result.candidate is not none and (old self).may_skip(result.skipped, number)
   }
 
   // Nor is one that lines up with two recent strays, if there's a place for the three.
@@ -548,8 +548,8 @@ fn Tracker.add_stray(edit self, number: Int) {
 }
 
 // Completes the outcome for a candidate that has just taken a number. The number may have ended a
-// block's third row, and that block may be the third of its own kind. It's inline since
-// copying the outcome would take a fifth of a number's time.
+// block's third row, and that block may be the third of its own kind. It's inline since copying the
+// outcome would take a fifth of a number's time.
 inline fn Tracker.settle(
   edit self,
   taker: Size,
