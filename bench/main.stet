@@ -1,7 +1,7 @@
 // Times the tracker on several kinds of stream, and shows how much of each it explains.
 
 import random
-import strides { Tracker }
+import strides { Options, Tracker }
 
 const stream_size = 2_000_000
 
@@ -38,12 +38,21 @@ fn with_noise(edit rng: random.Rng, numbers: [Int], share: F64, range: Size) -> 
   mixed
 }
 
+fn with_holes(edit rng: random.Rng, numbers: [Int], share: F64) -> List<Int> {
+  var kept = List<Int>()
+  for number in numbers {
+    if rng.float() >= share { kept.push(number) }
+  }
+
+  kept
+}
+
 fn percent(share: F64?) -> Text {
   if share is some(known) { "{(100.0 * known).to_fixed(1)}%" } else { "-" }
 }
 
-fn measure(name: Str, numbers: [Int]) {
-  var tracker = Tracker(), sweeps = 0
+fn measure(name: Str, numbers: [Int], options: Options = Options {}) {
+  var tracker = Tracker(options), sweeps = 0
   start = Clock.monotonic()
   for number in numbers {
     if tracker.push(number).finished is not none { sweeps += 1 }
@@ -81,5 +90,14 @@ fn main() {
     for range in [1000, 10_000, 1 << 40] {
       measure("  half noise below {range}", with_noise(edit rng, block(width), 0.5, range))
     }
+  }
+
+  scan = with_holes(edit rng, block(stream_size), 0.1)
+  crowd = with_noise(edit rng, runs(edit rng, 16, true), 0.5, 1 << 40)
+  for max_skip in [0, 4, 100] {
+    options = Options { max_skip }
+    measure("max_skip {max_skip}: one run", block(stream_size), options)
+    measure("  a tenth missing", scan, options)
+    measure("  16 runs, half noise", crowd, options)
   }
 }
