@@ -1,7 +1,11 @@
 # Notes
 
 ## Open questions about the spec
-None.
+1. Should a scan with holes be kept from splitting into interleaved runs? When a sweep starts among
+   holes, three strays such as 0, 2 and 4 may line up first. That run skips too, and a second one
+   takes the pages between, so the scan stays split, and splits further as those reach `max_gaps`.
+   It follows from the rules for skipping and for starting, and README.md gives the figures. To
+   prevent it, the tracker would have to merge runs, or let a candidate skip before it predicts.
 
 ## Rules that must always hold
 1. Every number that I pass in is counted once: in one sweep, or as a stray.

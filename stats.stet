@@ -6,7 +6,8 @@ pub data Stats {
   strays: Int,
   // The next values that sweeps predicted, and that came while they were still predicted.
   hits: Int,
-  // Those that hadn't come when their sweep stopped, was finished or became a row of a block.
+  // Those that hadn't come when their sweep stopped, skipped them, was finished or became a row of
+  // a block.
   wasted: Int,
 }
 
