@@ -243,7 +243,11 @@ pub fn Candidate.wait(self, now: Size) -> Int { now - @sweep.last_position - 1 }
 
 // The numbers that have come as expected since it last stopped, leaving out those that set its
 // pattern.
-pub fn Candidate.confirmations(self) -> Int { min(@streak, @sweep.confirmed) }
+pub fn Candidate.confirmations(self) -> Int {
+  claim result == min(@streak, count_unskipped(@sweep.arrivals[@sweep.defining_size..]))
+
+  min(@streak, @sweep.confirmed)
+}
 
 // How many times in a row it has missed.
 pub spec fn Candidate.misses_by(self, now: Int, options: Options) -> Int {

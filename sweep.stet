@@ -31,7 +31,7 @@ pub type Sweep {
   // Only proofs keep these: the numbers themselves, how each came, and how many set the pattern.
   internal readonly members: ProofOnly<List<Entry>>,
   internal readonly arrivals: ProofOnly<List<Arrival>>,
-  defining_size: ProofOnly<Size>,
+  internal readonly defining_size: ProofOnly<Size>,
 }
   // The pattern gives exactly the members, in the order that they came.
   claim @members.size == @pattern.size and @pattern.size >= starting_size

@@ -360,7 +360,13 @@ pub fn Tracker.finish(edit self) -> List<Sweep> {
     invariant @stream == old @stream and identical(@finished, old @finished + sweeps)
     invariant is_permutation(@unfinished() + sweeps, (old self).unfinished())
 
+    spec before = @candidates
+    spec all = @unfinished() + sweeps
     if @close(@candidates.size - 1) is some(sweep) { sweeps.push(sweep) }
+
+    // Without these, the invariant's proof is easily lost to an edit elsewhere.
+    prove identical(before, @candidates + [before[before.size - 1]])
+    prove is_permutation(@unfinished() + sweeps, all)
   }
 
   @dropped_count += @strays.size
