@@ -1,11 +1,7 @@
 # Notes
 
 ## Open questions about the spec
-1. Should a scan with holes be kept from splitting into interleaved runs? When a sweep starts among
-   holes, three strays such as 0, 2 and 4 may line up first. That run skips too, and a second one
-   takes the pages between, so the scan stays split, and splits further as those reach `max_gaps`.
-   It follows from the rules for skipping and for starting, and README.md gives the figures. To
-   prevent it, the tracker would have to merge runs, or let a candidate skip before it predicts.
+None.
 
 ## Rules that must always hold
 1. Every number that I pass in is counted once: in one sweep, or as a stray.
@@ -18,10 +14,13 @@
 7. I can add the package to a new project as README.md says, with no error.
 8. A sweep's numbers and its skipped values together are exactly its pattern, from its first number
    to its last. No gap is longer than `max_skip`, and no sweep has more than `max_gaps`.
+9. No value outside the range, `min_prediction` to `max_prediction`, is ever listed as a prediction,
+   however far ahead I ask.
+10. The range never changes which sweep a number is in, or whether it's a stray.
 
 ## Other rules
 - A sweep misses each time that `patience` numbers go by without the one that it expects.
-- A skip is no hit and no confirmation, and wastes the prediction that was waiting. It's one miss,
+- A skip is no hit and no confirmation, and wastes any prediction that was waiting. It's one miss,
   on top of those from waiting. The wait starts again at the skip, but misses stay in a row until
   the sweep gets the very number that it expects.
 - A skip that makes `max_misses` in a row keeps its number, but stops the sweep.
@@ -33,6 +32,14 @@
   a block only if they have at most `max_gaps` gaps in all.
 - The hit rate is the share of predicted next values that came while they were still predicted,
   leaving out those that still may.
+- The range includes both its ends. A bound that's left out sets no limit, and if the lowest is
+  above the highest, nothing is listed.
+- A value outside the range is left out of the predictions, and the rest keep their order. A sweep
+  looks no further ahead to make up for it, but its later values that lie inside are still listed.
+- A next value that was left out is never wasted, and is no hit if it comes, by rule 5. It still
+  confirms its sweep.
+- A sweep whose next value is outside the range still counts as predicting in the rules below, so it
+  keeps its place, comes first for a number that it expects, and may skip.
 - Assignment is greedy. Three numbers that line up by chance start a candidate, even if each was the
   first of its own sweep. Those sweeps then begin one number late, and the three stay strays.
   But runs that have one stride, start evenly spaced and take strict turns come out as one block.
