@@ -259,6 +259,8 @@ pub fn Candidate.has_stopped(self, now: Size, options: Options) -> Bool {
   is_stop(@misses, @sweep.last_position, now, options)
 }
 
+// Whether it's trusted to say what comes next. The range has no part in this, since this also
+// decides where numbers go.
 pub inline fn Candidate.is_predicting(self, now: Size, options: Options) -> Bool {
   spec is_trusted =
     @confirmations() >= options.confirmations and @misses_by(now, options) < options.max_misses
@@ -285,6 +287,11 @@ pub inline fn Candidate.is_predicting(self, now: Size, options: Options) -> Bool
   @confirmations() >= options.confirmations
     and not @has_stopped(now, options)
     and @expected is not none
+}
+
+// Whether its next value is among the predictions. Only such a value can be a hit, or be wasted.
+pub inline fn Candidate.lists_next(self, now: Size, options: Options) -> Bool {
+  @is_predicting(now, options) and @expected is some(value) and options.is_in_range(value)
 }
 
 // Whether it predicts that a number will come after `step` others of its own.

@@ -30,4 +30,18 @@ pub data Options {
   max_skip: SkipCount = 0,
   // The most gaps that one sweep may have.
   max_gaps: NonNegative = 256,
+  // The lowest and the highest value worth preparing for. Others are left out of the predictions,
+  // but are followed like any number. One that's none sets no bound.
+  min_prediction: Int? = none,
+  max_prediction: Int? = none,
+}
+
+// Whether a value may be listed as a prediction.
+internal fn Options.is_in_range(self, value: Int) -> Bool {
+  claim result
+    == ((@min_prediction else Int.min_value()) <= value <= (@max_prediction else Int.max_value()))
+
+  if @min_prediction is some(lowest) and value < lowest { return false }
+  if @max_prediction is some(highest) and value > highest { return false }
+  true
 }

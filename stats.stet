@@ -4,7 +4,8 @@ pub data Stats {
   in_sweeps: Int,
   // This includes the latest strays, and candidates that are still too short, so it can fall.
   strays: Int,
-  // The next values that sweeps predicted, and that came while they were still predicted.
+  // The next values that sweeps predicted, and that came while they were still predicted. One
+  // that's outside the range is counted neither here nor as wasted.
   hits: Int,
   // Those that hadn't come when their sweep stopped, skipped them, was finished or became a row of
   // a block.

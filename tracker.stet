@@ -17,7 +17,7 @@ pub type Tracker {
   // How many numbers the tracker has let go of, in finished sweeps and as strays.
   finished_count: Size = 0,
   dropped_count: Size = 0,
-  // How many next values have been predicted, and how many of those came in time.
+  // How many next values have been listed, and how many of those came in time.
   prediction_count: Size = 0,
   hit_count: Size = 0,
   // Only proofs keep these: every number so far, and the sweeps and strays that were let go of.
@@ -57,8 +57,7 @@ pub type Tracker {
   claim @now
     == @candidates.sum(each => each.size()) + @finished_count + @strays.size + @dropped_count
   // A prediction is a hit, is still waiting or was wasted, and each number makes one at most.
-  claim @hit_count + @candidates.count(each => each.is_predicting(@now, @options))
-    <= @prediction_count
+  claim @hit_count + @candidates.count(each => each.lists_next(@now, @options)) <= @prediction_count
   claim @prediction_count <= @now
   // Memory doesn't grow with the stream.
   claim @candidates.size <= @options.max_candidates and @strays.size <= @options.recent_strays
@@ -91,7 +90,7 @@ spec fn Tracker.in_sweeps(self) -> Int {
 
 // How many predictions neither came true nor are still waiting.
 spec fn Tracker.wasted(self) -> Int {
-  @prediction_count - @hit_count - @candidates.count(each => each.is_predicting(@now, @options))
+  @prediction_count - @hit_count - @candidates.count(each => each.lists_next(@now, @options))
 }
 
 // Whether a candidate is the one that took the latest number.
@@ -104,13 +103,13 @@ spec fn Tracker.took_latest(self, taker: Size) -> Bool {
 // How many predictions were made before the latest number, which a certain candidate took.
 spec fn Tracker.earlier_predictions(self, taker: Size) -> Int {
   @prediction_count
-    - Int(taker < @candidates.size and @candidates[taker].is_predicting(@now, @options))
+    - Int(taker < @candidates.size and @candidates[taker].lists_next(@now, @options))
 }
 
-// Whether the candidate that took the latest number predicts another.
+// Whether the candidate that took the latest number lists another.
 spec fn Tracker.has_new_prediction(self) -> Bool {
   any each in @candidates {
-    each.sweep.last_position == @now - 1 and each.is_predicting(@now, @options)
+    each.sweep.last_position == @now - 1 and each.lists_next(@now, @options)
   }
 }
 
@@ -250,7 +249,7 @@ pub fn Tracker.push(edit self, number: Int) -> Outcome {
   claim if result.finished is some(sweep) { sweep.is_within(@options) }
 
   // The hits are just the numbers that were predicted.
-  claim result.is_hit == (old self).predicts_next(number)
+  claim result.is_hit == ((old self).predicts_next(number) and @options.is_in_range(number))
   claim @hit_count == old @hit_count + Int(result.is_hit)
 
   // Each prediction is counted as it's made.
@@ -282,17 +281,31 @@ pub fn Tracker.push(edit self, number: Int) -> Outcome {
   Outcome {}
 }
 
-// Returns the values that are worth preparing for: the next `ahead` of each sweep that predicts.
-// All the nearest ones come first, and none is listed twice.
+// Returns the values that are worth preparing for: the next `ahead` of each sweep that predicts,
+// without those outside the range. All the nearest ones come first, and none is listed twice.
 pub fn Tracker.predictions(self, ahead: Size = 1) -> List<Int> {
   claim never panics
   claim terminates
-  claim every number: Int { result.has(number) == @predicts_within(number, ahead) }
+  claim every number: Int {
+    result.has(number) == (@predicts_within(number, ahead) and @options.is_in_range(number))
+  }
+
   claim @is_nearest_first(result) and result.all_distinct(number => number)
+
+  // The caller is never told to prepare for a value beyond either bound.
+  claim if @options.min_prediction is some(lowest) {
+    every number in result { number >= lowest }
+  }
+
+  claim if @options.max_prediction is some(highest) {
+    every number in result { number <= highest }
+  }
 
   // By default, they're just the numbers that would count as hits.
   claim every number: Int {
-    if ahead == 1 { result.has(number) == @predicts_next(number) }
+    if ahead == 1 {
+      result.has(number) == (@predicts_next(number) and @options.is_in_range(number))
+    }
   }
 
   // Not even a skip takes a sweep past a value that doesn't fit in an Int, so it ends there.
@@ -304,7 +317,10 @@ pub fn Tracker.predictions(self, ahead: Size = 1) -> List<Int> {
       }
     }
 
-    invariant every number: Int { numbers.has(number) == @predicts_within(number, step) }
+    invariant every number: Int {
+      numbers.has(number) == (@predicts_within(number, step) and @options.is_in_range(number))
+    }
+
     invariant @is_nearest_first(numbers.keys())
 
     var has_more = false
@@ -318,8 +334,9 @@ pub fn Tracker.predictions(self, ahead: Size = 1) -> List<Int> {
 
       invariant every number: Int {
         numbers.has(number)
-          == (@predicts_within(number, step)
-            or any at in 0..index { @candidates[at].predicts_at(number, step, @now, @options) })
+          == (@options.is_in_range(number)
+            and (@predicts_within(number, step)
+              or any at in 0..index { @candidates[at].predicts_at(number, step, @now, @options) }))
       }
 
       invariant @is_nearest_first(numbers.keys())
@@ -327,7 +344,7 @@ pub fn Tracker.predictions(self, ahead: Size = 1) -> List<Int> {
       if not each.is_predicting(@now, @options) or ended.has(index) { continue }
       value = if step == 0 { each.expected } else { each.sweep.ahead(step) }
       if value is some(number) {
-        numbers.add(number)
+        if @options.is_in_range(number) { numbers.add(number) }
         has_more = true
       } else {
         ended.push(index)
@@ -420,7 +437,7 @@ pub fn Tracker.stats(self) -> Stats {
 
   in_sweeps = @finished_count + open
   strays = @dropped_count + @strays.size + unconfirmed
-  pending = @candidates.count(each => each.is_predicting(@now, @options))
+  pending = @candidates.count(each => each.lists_next(@now, @options))
   wasted = @prediction_count - @hit_count - pending
   Stats { numbers: @now, in_sweeps, strays, hits: @hit_count, wasted }
 }
@@ -495,23 +512,23 @@ inline fn Tracker.extend(edit self, index: Size, number: Int, skipped: SkipCount
     }
 
   claim @has_taken(old self, number, result)
-  claim result == (skipped == 0 and (old @candidates)[index].is_predicting(old @now, old @options))
+  claim result == (skipped == 0 and (old @candidates)[index].lists_next(old @now, old @options))
   claim @took_latest(index) and @earlier_predictions(index) == old @prediction_count
   claim gives_id(old @ids, @ids, @candidates[index].id(), [])
 
   @ids = proof_only(@ids + [@candidates[index].id()])
   edit chosen = @candidates[index]
-  is_hit = skipped == 0 and chosen.is_predicting(@now, @options)
+  is_hit = skipped == 0 and chosen.lists_next(@now, @options)
   entry = Entry { position: @now, number }
   if skipped == 0 { chosen.confirm(entry, @options) } else { chosen.skip(entry, skipped, @options) }
 
   // No candidate starts to predict just because a number goes by.
-  prove @candidates.count(each => each.is_predicting(@now + 1, @options))
-    <= @candidates.count(each => each.is_predicting(@now, @options))
+  prove @candidates.count(each => each.lists_next(@now + 1, @options))
+    <= @candidates.count(each => each.lists_next(@now, @options))
   @now += 1
   @stream = proof_only(@stream + [number])
   if is_hit { @hit_count += 1 }
-  if @candidates[index].is_predicting(@now, @options) { @prediction_count += 1 }
+  if @candidates[index].lists_next(@now, @options) { @prediction_count += 1 }
   is_hit
 }
 
@@ -532,7 +549,7 @@ fn Tracker.start(edit self, line: Line, number: Int) {
   started = Candidate.start(first, second, Entry { position: @now, number }, @options)
   @now += 1
   @stream = proof_only(@stream + [number])
-  if started.is_predicting(@now, @options) { @prediction_count += 1 }
+  if started.lists_next(@now, @options) { @prediction_count += 1 }
   @candidates.push(started)
 }
 
@@ -656,8 +673,8 @@ fn Tracker.join_rows(edit self, block: Block) {
   )
 
   // The block's prediction takes the place of the third row's, which no caller has seen.
-  if @candidates[block.third].is_predicting(@now, @options) { @prediction_count -= 1 }
-  if joined.is_predicting(@now, @options) { @prediction_count += 1 }
+  if @candidates[block.third].lists_next(@now, @options) { @prediction_count -= 1 }
+  if joined.lists_next(@now, @options) { @prediction_count += 1 }
 
   var indexes = [block.first, block.second, block.third]
   indexes.sort()

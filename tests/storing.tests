@@ -65,8 +65,26 @@ test "a description that the first release stored reads back" {
 }
 
 data Setup { options: Options }
-Setup is Bytes
+Setup is Json, Bytes
 
 test "options that the first release stored read back" {
   expect bytes.try_decode<Setup>(from_hex(first_option_bytes))?.options == Options { patience: 7 }
+}
+
+test "options are stored with their range" {
+  setup = Setup { options: Options { min_prediction: -5, max_prediction: 99 } }
+  expect json.try_decode<Setup>(json.encode(setup)) == setup
+  expect bytes.try_decode<Setup>(bytes.encode(setup)) == setup
+}
+
+// These were written by the package before it had a range.
+const unbounded_json = `{"options":{"max_candidates":16,"recent_strays":64,"confirmations":2,`
+  + `"patience":24,"max_misses":3,"row_pause":1000,"max_skip":4,"max_gaps":256}}`
+
+const unbounded_bytes = "818d8388e9378d647c655c6de3885c919d9886a819000119e8031002181804184003"
+
+test "options that were stored before there was a range read back with no bounds" {
+  stored =
+    each(json.try_decode<Setup>(unbounded_json), bytes.try_decode<Setup>(from_hex(unbounded_bytes)))
+  expect stored?.options == Options { max_skip: 4, min_prediction: none, max_prediction: none }
 }
