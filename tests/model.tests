@@ -3,7 +3,7 @@
 
 import random
 import strides { Gap, Options, Stats, Sweep, Tracker }
-import ./streams { any_options, any_stream }
+import ./streams { any_options, any_stream, with_any_range }
 
 // A number, and the values that were passed over to reach it.
 data Seen { position: Int, number: Int, skipped: List<Int> = [] }
@@ -90,6 +90,15 @@ fn predicts(group: Group, options: Options) -> Bool {
     and group.next() is not none
 }
 
+fn is_outside(number: Int, options: Options) -> Bool {
+  number < (options.min_prediction else number) or number > (options.max_prediction else number)
+}
+
+// Whether a caller is told to prepare for its next value.
+fn is_listed(group: Group, options: Options) -> Bool {
+  predicts(group, options) and group.next() is some(number) and not is_outside(number, options)
+}
+
 fn is_abandoned(group: Group, options: Options) -> Bool {
   lasted = group.last_position() - group.members[0].position + 1
   group.waited / 3 - lasted >= options.row_pause
@@ -109,9 +118,9 @@ fn Model.push(edit self, number: Int) -> Int {
   skipped = skipper?.skip_to(number, @options) else []
 
   for edit group in @groups {
-    was_predicting = predicts(group, @options)
+    was_listed = is_listed(group, @options)
     if taker == group {
-      if was_predicting { @hits += 1 }
+      if was_listed { @hits += 1 }
       group.members.push(seen)
       group.values.push(number)
       (group.confirmations, group.misses, group.waited) = (group.confirmations + 1, 0, 0)
@@ -119,7 +128,7 @@ fn Model.push(edit self, number: Int) -> Int {
     }
 
     if skipper == group {
-      @wasted += 1
+      if was_listed { @wasted += 1 }
       group.members.push(Seen { ..seen, skipped })
       group.values += skipped + [number]
       (group.misses, group.waited) = (group.misses + 1, 0)
@@ -130,7 +139,7 @@ fn Model.push(edit self, number: Int) -> Int {
     group.waited += 1
     if group.waited % @options.patience == 0 { group.misses += 1 }
     if group.misses >= @options.max_misses { group.confirmations = 0 }
-    if was_predicting and not predicts(group, @options) { @wasted += 1 }
+    if was_listed and not predicts(group, @options) { @wasted += 1 }
   }
 
   if taker is none and skipper is none and not @start(seen) { @strays.push(seen) }
@@ -182,7 +191,7 @@ fn Model.join(edit self, position: Int) -> Bool {
   (a, b) = pair else return false
 
   // The third row's next value isn't wasted, since no caller could have seen it.
-  @wasted += [a, b].count(group => predicts(group, @options))
+  @wasted += [a, b].count(group => is_listed(group, @options))
   @groups.retain(group => group != a and group != b and group != c)
 
   // The third row confirms the block, as if the block had been there to take its numbers.
@@ -216,7 +225,7 @@ fn Model.predictions(self, ahead: Size) -> List<Int> {
     }
   }
 
-  numbers
+  numbers.filter(number => not is_outside(number, @options))
 }
 
 fn Model.open_sweeps(self) -> List<Contents> {
@@ -231,11 +240,9 @@ fn Model.stats(self) -> Stats {
   Stats { numbers: @count, in_sweeps, strays: @count - in_sweeps, hits: @hits, wasted: @wasted }
 }
 
-test "the tracker agrees with the model after every number" (seed: u64) {
-  var rng = random.new(seed)
-  options = any_options(edit rng)
+fn expect_agreement(numbers: [Int], options: Options) {
   var tracker = Tracker(options), model = Model { options }, finished = List<Contents>()
-  for number in any_stream(edit rng) {
+  for number in numbers {
     outcome = tracker.push(number)
     if outcome.finished is some(sweep) { finished.push(contents_of(sweep)) }
     expect outcome.skipped == model.push(number)
@@ -248,5 +255,18 @@ test "the tracker agrees with the model after every number" (seed: u64) {
 
   expect tracker.finish().map(contents_of) == model.open_sweeps()
   expect tracker.stats().wasted
-    == model.wasted + model.groups.count(group => predicts(group, options))
+    == model.wasted + model.groups.count(group => is_listed(group, options))
+}
+
+test "the tracker agrees with the model after every number" (seed: u64) {
+  var rng = random.new(seed)
+  options = any_options(edit rng)
+  expect_agreement(any_stream(edit rng), options)
+}
+
+test "the tracker agrees with the model when it has a range" (seed: u64) {
+  var rng = random.new(seed)
+  options = any_options(edit rng)
+  numbers = any_stream(edit rng)
+  expect_agreement(numbers, with_any_range(edit rng, options, numbers))
 }

@@ -1,8 +1,8 @@
 // Checks the package's rules from outside, using only what a caller can see.
 
 import random
-import strides { Pattern, Sweep, Tracker, untangle }
-import ./streams { any_options, any_stream }
+import strides { Options, Outcome, Pattern, Sweep, Tracker, untangle }
+import ./streams { any_options, any_stream, with_any_range }
 
 test "each sweep expands to the numbers assigned to it, and the rest are the strays" (seed: u64) {
   var rng = random.new(seed)
@@ -94,4 +94,33 @@ test "a sweep's numbers and skipped values are its whole pattern, within the lim
     expect skipped.is_empty()
     expect values == Pattern { ..sweep.pattern, size: values.size, gaps: [] }.expand()
   }
+}
+
+test "a range takes values out of the predictions, and moves no number" (seed: u64) {
+  var rng = random.new(seed)
+  options = any_options(edit rng)
+  numbers = any_stream(edit rng)
+  ranged = with_any_range(edit rng, options, numbers)
+  lowest = ranged.min_prediction else Int.min_value()
+  highest = ranged.max_prediction else Int.max_value()
+
+  var bounded = Tracker(ranged), unbounded = Tracker(options)
+  for number in numbers {
+    was_listed = bounded.predictions().has(number)
+    expect bounded.push(number) == Outcome { ..unbounded.push(number), is_hit: was_listed }
+    expect bounded.stats().strays == unbounded.stats().strays
+
+    ahead = rng.below(80)
+    expect bounded.predictions(ahead)
+      == unbounded.predictions(ahead).filter(value => lowest <= value <= highest)
+  }
+
+  expect bounded.finish() == unbounded.finish()
+}
+
+test "a range that holds no value has no hits and wastes nothing" (seed: u64) {
+  var rng = random.new(seed)
+  options = Options { ..any_options(edit rng), min_prediction: 1, max_prediction: 0 }
+  stats = untangle(any_stream(edit rng), options).stats
+  expect stats.hits == 0 and stats.wasted == 0
 }

@@ -20,6 +20,18 @@ pub fn any_options(edit rng: random.Rng) -> Options {
   }
 }
 
+// The bounds are at or beside the stream's own numbers, so that its sweeps cross them. Either may
+// be left out, and now and then the lowest is above the highest.
+pub fn with_any_range(edit rng: random.Rng, options: Options, numbers: [Int]) -> Options {
+  var bounds = List.filled_by(2, _ => numbers[rng.below(numbers.size)] +% (rng.below(3) - 1))
+  if rng.below(8) > 0 { bounds.sort() }
+  Options {
+    ..options,
+    min_prediction: if rng.below(4) > 0 { bounds[0] } else { none },
+    max_prediction: if rng.below(4) > 0 { bounds[1] } else { none },
+  }
+}
+
 pub fn any_stream(edit rng: random.Rng) -> List<Int> {
   range = [8, 60, 100_000][rng.below(3)]
   var sources = List.filled_by(1 + rng.below(3), _ => List<Int>()), numbers = List<Int>()
