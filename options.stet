@@ -45,3 +45,9 @@ internal fn Options.is_in_range(self, value: Int) -> Bool {
   if @max_prediction is some(highest) and value > highest { return false }
   true
 }
+
+// Whether a value is outside the range, and stays there however often it's moved by an offset.
+internal fn Options.is_out_of_reach(self, value: Int, offset: Int) -> Bool {
+  if offset <= 0 and @min_prediction is some(lowest) and value < lowest { return true }
+  offset >= 0 and @max_prediction is some(highest) and value > highest
+}

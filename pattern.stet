@@ -55,6 +55,11 @@ pub spec fn Pattern.goes_on_for(self, count: Int) -> Bool {
   every index in @size..@size + count { @fits_at(index) }
 }
 
+// The rows that it goes on repeating. A plain run has rows of one value.
+internal fn Pattern.outer_rows(self) -> Rows {
+  @nesting.last() else Rows { size: 1, offset: @stride }
+}
+
 // Returns the value in a slot, or none if it doesn't fit in an Int. The gaps can put the slot of a
 // large index beyond Int's range.
 internal fn Pattern.value(self, slot: u64) -> Int? {

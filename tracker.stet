@@ -310,6 +310,9 @@ pub fn Tracker.predictions(self, ahead: Size = 1) -> List<Int> {
 
   // Not even a skip takes a sweep past a value that doesn't fit in an Int, so it ends there.
   var numbers = Set<Int>(), ended = List<Size>()
+
+  // From this step on, every value has been outside the range, and its row isn't moving toward it.
+  var outside_from = 0
   for step in 0..ahead {
     invariant every at, other in @candidates {
       if other.is_predicting(@now, @options) {
@@ -345,7 +348,11 @@ pub fn Tracker.predictions(self, ahead: Size = 1) -> List<Int> {
       value = if step == 0 { each.expected } else { each.sweep.ahead(step) }
       if value is some(number) {
         if @options.is_in_range(number) { numbers.add(number) }
-        has_more = true
+
+        // Once that goes for a whole row of a sweep, it has nothing more to list.
+        rows = each.sweep.pattern.outer_rows()
+        if not @options.is_out_of_reach(number, rows.offset) { outside_from = step + 1 }
+        if step + 1 - outside_from < rows.size { has_more = true }
       } else {
         ended.push(index)
       }

@@ -92,6 +92,26 @@ test "a bound may be at either end of Int's range" {
   expect tracker_after(ends, Options { max_prediction: least }).predictions(8) == [least]
 }
 
+test "looking any distance ahead is quick once every sweep has left the range for good" {
+  far = Size.largest()
+  both_ways = interleave([run(90, 1, 8), run(10, -1, 8)])
+  expect tracker_after(both_ways, file).predictions(far) == [98, 2, 99, 1, 0]
+  expect tracker_after(run(-20, 1, 5), file).predictions(far) == run(0, 1, 100)
+  expect tracker_after(run(each(-1, 100), 0, 5), file).predictions(far).is_empty()
+
+  // These rows go round and round, and jump over the range each time.
+  expect tracker_after(repeat(run(-100, 300, 3), 0, 3), file).predictions(far).is_empty()
+}
+
+test "a block is followed for as long as a later row may come back into the range" {
+  columns = tracker_after(repeat(run(0, 100, 5), 1, 3), file)
+  expect columns.predictions(Size.largest()) == run(3, 1, 97)
+
+  // Each row runs away from the range, but the rows move toward it.
+  falling = tracker_after(repeat(run(1050, 1, 3), -100, 3), file)
+  expect falling.predictions(Size.largest()) == [50, 51, 52]
+}
+
 test "a number that was left out is no hit, but joins its sweep" {
   var tracker = tracker_after(run(95, 1, 5), file)
   expect tracker.push(100) == Outcome { candidate: 0 }
