@@ -346,16 +346,21 @@ pub fn Tracker.predictions(self, ahead: Size = 1) -> List<Int> {
 
       if not each.is_predicting(@now, @options) or ended.has(index) { continue }
       value = if step == 0 { each.expected } else { each.sweep.ahead(step) }
-      if value is some(number) {
-        if @options.is_in_range(number) { numbers.add(number) }
-
-        // Once that goes for a whole row of a sweep, it has nothing more to list.
-        rows = each.sweep.pattern.outer_rows()
-        if not @options.is_out_of_reach(number, rows.offset) { outside_from = step + 1 }
-        if step + 1 - outside_from < rows.size { has_more = true }
-      } else {
+      number = value else {
         ended.push(index)
+        continue
       }
+
+      if @options.is_in_range(number) {
+        numbers.add(number)
+        (outside_from, has_more) = (step + 1, true)
+        continue
+      }
+
+      // A sweep has nothing more to list once a whole row of it is out of reach.
+      rows = each.sweep.pattern.outer_rows()
+      if not @options.is_out_of_reach(number, rows.offset) { outside_from = step + 1 }
+      if step + 1 - outside_from < rows.size { has_more = true }
     }
 
     if not has_more { break }
