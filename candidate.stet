@@ -335,3 +335,17 @@ pub fn Candidate.is_abandoned(self, now: Size, options: Options) -> Bool {
 pub fn Candidate.priority(self, now: Size, options: Options) -> (Bool, Size) {
   (@is_predicting(now, options), @sweep.last_position)
 }
+
+// The range has no say in whether a candidate is a sweep, is trusted, may skip or keeps its place.
+pub proof fn range_is_ignored(each: Candidate, now: Size, options: Options) {
+  spec unbounded = Options { ..options, min_prediction: none, max_prediction: none }
+
+  claim each.is_sweep(options) == each.is_sweep(unbounded)
+  claim each.is_predicting(now, options) == each.is_predicting(now, unbounded)
+  claim each.priority(now, options) == each.priority(now, unbounded)
+  claim each.may_be_replaced(now, options) == each.may_be_replaced(now, unbounded)
+  claim each.is_abandoned(now, options) == each.is_abandoned(now, unbounded)
+  claim every number: Int {
+    each.shortest_skip(number, now, options) == each.shortest_skip(number, now, unbounded)
+  }
+}

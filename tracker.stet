@@ -5,6 +5,7 @@ import ./gaps { GapSize }
 import ./line { Entry, Line, find_line, in_stream_order }
 import ./options { Options, SkipCount }
 import ./outcome { Outcome, are_first_positions, gives_id }
+import ./reach { a_row_away_is_for_good, is_away_during, is_away_for_good }
 import ./stats { Stats }
 import ./sweep { Sweep, in_starting_order, matching_is_as_told }
 
@@ -314,9 +315,11 @@ pub fn Tracker.predictions(self, ahead: Size = 1) -> List<Int> {
   // From this step on, every value has been outside the range, and its row isn't moving toward it.
   var outside_from = 0
   for step in 0..ahead {
+    invariant 0 <= outside_from <= step
     invariant every at, other in @candidates {
       if other.is_predicting(@now, @options) {
         ended.has(at) != other.sweep.pattern.goes_on_for(step)
+          and (ended.has(at) or is_away_during(other.sweep.pattern, outside_from, step, @options))
       }
     }
 
@@ -331,7 +334,14 @@ pub fn Tracker.predictions(self, ahead: Size = 1) -> List<Int> {
       invariant every at, other in @candidates {
         if other.is_predicting(@now, @options) {
           ended.has(at) != other.sweep.pattern.goes_on_for(step + Int(at < index))
-            and (has_more or at >= index or ended.has(at))
+        }
+      }
+
+      invariant 0 <= outside_from <= step + 1
+      invariant every at, other in @candidates {
+        if other.is_predicting(@now, @options) and not ended.has(at) {
+          is_away_during(other.sweep.pattern, outside_from, step + Int(at < index), @options)
+            and (has_more or at >= index or is_away_for_good(other.sweep.pattern, step, @options))
         }
       }
 
@@ -360,7 +370,11 @@ pub fn Tracker.predictions(self, ahead: Size = 1) -> List<Int> {
       // A sweep has nothing more to list once a whole row of it is out of reach.
       rows = each.sweep.pattern.outer_rows()
       if not @options.is_out_of_reach(number, rows.offset) { outside_from = step + 1 }
-      if step + 1 - outside_from < rows.size { has_more = true }
+      if step + 1 - outside_from < rows.size {
+        has_more = true
+      } else {
+        proof a_row_away_is_for_good(each.sweep.pattern, outside_from, step + 1, @options)
+      }
     }
 
     if not has_more { break }
@@ -528,16 +542,21 @@ inline fn Tracker.extend(edit self, index: Size, number: Int, skipped: SkipCount
   claim @took_latest(index) and @earlier_predictions(index) == old @prediction_count
   claim gives_id(old @ids, @ids, @candidates[index].id(), [])
 
+  // No candidate starts to predict just because a number goes by.
+  spec waiting = @candidates.count(each => each.lists_next(@now + 1, @options))
+    - Int(@candidates[index].lists_next(@now + 1, @options))
+  prove waiting + Int(@candidates[index].lists_next(@now, @options))
+    <= @candidates.count(each => each.lists_next(@now, @options))
+
   @ids = proof_only(@ids + [@candidates[index].id()])
   edit chosen = @candidates[index]
   is_hit = skipped == 0 and chosen.lists_next(@now, @options)
   entry = Entry { position: @now, number }
   if skipped == 0 { chosen.confirm(entry, @options) } else { chosen.skip(entry, skipped, @options) }
 
-  // No candidate starts to predict just because a number goes by.
-  prove @candidates.count(each => each.lists_next(@now + 1, @options))
-    <= @candidates.count(each => each.lists_next(@now, @options))
   @now += 1
+  prove @candidates.count(each => each.lists_next(@now, @options))
+    == waiting + Int(@candidates[index].lists_next(@now, @options))
   @stream = proof_only(@stream + [number])
   if is_hit { @hit_count += 1 }
   if @candidates[index].lists_next(@now, @options) { @prediction_count += 1 }
