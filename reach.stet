@@ -43,11 +43,5 @@ proof fn stays_away(pattern: Pattern, from: Int, step: Int, options: Options) {
 
   claim if step >= from { is_away(pattern, step, options) }
 
-  if step >= from + rows.size {
-    stays_away(pattern, from, step - rows.size, options)
-    index = pattern.size + step
-    skipped_before_bounds(pattern.gaps, index)
-    skipped_before_bounds(pattern.gaps, index - rows.size)
-    prove pattern.exact_at(index) == pattern.exact_at(index - rows.size) + rows.offset
-  }
+  if step >= from + rows.size { stays_away(pattern, from, step - rows.size, options) }
 }
