@@ -174,8 +174,9 @@ The proofs stop at these limits:
 - That each share is the right fraction, and the hits and wasted predictions in `untangle`'s report.
 - The text of a description, that a pattern reads back as it was stored, and `==` on sweeps.
 - That a new program can add the package with no error, and that the example above prints what it
-  shows. That takes over a minute, so `stet test` leaves it out. Run `sh slow/install.sh` after you
-  change the code or the example.
+  shows. `stet test --scripts` checks both. That takes seconds, or about a minute the first time on
+  a machine, since adding the package proves it. `sh slow/install.sh` always starts with an empty
+  cache, and also releases the program, so run that by hand before you ship.
 
 The tests include a comparison with a slow model on generated streams, and a search for sweeps that
 were hidden in one.
