@@ -1,11 +1,24 @@
-// Passes three million numbers through a tracker: a run, a block of blocks, and noise.
+// Passes three million numbers through a tracker: a run, a block of blocks, and noise. Then asks
+// one with a range for all that's left of a block with rows of a million.
 
 import random
-import strides { Pattern, Rows, Tracker }
+import strides { Options, Pattern, Rows, Tracker }
 
 const each_size = 1_000_000
 
+// Every row ends far outside the range, and the last one that starts inside is the fifth.
+fn lists_the_rest() -> Bool {
+  var tracker = Tracker(Options { min_prediction: 0, max_prediction: 4 })
+  for row in 0..3 {
+    for column in 0..each_size { _ = tracker.push(row + column * 100) }
+  }
+
+  tracker.predictions(Size.largest()) == [3, 4]
+}
+
 fn main() -> u8 {
+  if not lists_the_rest() { return 1 }
+
   var tracker = Tracker(), rng = random.new(7)
   for step in 0..each_size {
     volume = step / 5000 * 1_000_003 + step % 5000 / 100 * 4096 + step % 100 * 8
