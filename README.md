@@ -30,6 +30,11 @@ fn main() {
   Console.print("{scan}")  // 9 numbers from 0 by 1, with 3 values skipped
   Console.print("{scan.skipped_values()}")  // [6, 7, 10]
   Console.print("{scan.pattern.gaps[0]}")  // Gap { after: 6, skipped: 2 }
+
+  // A file of 100 pages, with nothing to prepare past either end.
+  var reader = Tracker(Options { min_prediction: 0, max_prediction: 99 })
+  for page in 0..=96 { _ = reader.push(page) }
+  Console.print("{reader.predictions(ahead: 8)}")  // [97, 98, 99]
 }
 ```
 
@@ -39,7 +44,7 @@ demo/main.stet is a longer example.
 |-|-|
 | `Tracker(options)` | Starts a stream. The options can be left out. |
 | `tracker.push(number)` | Returns which candidate took the number, whether it was a hit, how many values were `skipped` to reach it, and any sweep that was finished to make room. The tracker doesn't keep that sweep. |
-| `tracker.predictions(ahead)` | The next `ahead` values of each sweep that predicts, nearest first. The default is 1. |
+| `tracker.predictions(ahead)` | The next `ahead` values of each sweep that predicts, nearest first, without those outside the range. The default is 1. |
 | `tracker.stats()` | The counts so far, with `random_share()` and `hit_rate()`. Each is none until there's something to measure. |
 | `tracker.open_sweeps()` | The sweeps that aren't finished yet. |
 | `tracker.finish()` | Ends the stream, and returns those sweeps. |
@@ -65,8 +70,8 @@ demo/main.stet is a longer example.
 - A new block is confirmed by the numbers of its third row, apart from any that came before that
   row last stopped, and any that it skipped to.
 - The hit rate is the share of predicted next values that came before their sweep stopped,
-  skipped them, was finished or became a row of a block. It leaves out those that still may, and
-  values further ahead.
+  skipped them, was finished or became a row of a block. It leaves out those that still may,
+  values further ahead and values outside the range.
 - `random_share()` is the share of strays. Noise with very few distinct values has almost none,
   since each value makes a sweep of stride 0. And with more sweeps at once than the options allow
   for, it can be 1, as it is by default for 8 blocks with rows of 4 that take turns.
@@ -81,11 +86,28 @@ demo/main.stet is a longer example.
 | `row_pause` | 1000 | How many numbers may go by between a block's first rows, when short candidates want their places. The higher it is, the longer a sweep that has really ended can keep those out: for 3 times as long as it lasted, plus 3 times this. |
 | `max_skip` | 0 | The most values that a sweep may pass over at once, from 0 to 100. With 0, a hole ends its sweep. |
 | `max_gaps` | 256 | The most gaps that one sweep may have. Each takes 16 bytes. |
+| `min_prediction` | none | The lowest value worth preparing for. It may be any Int, and none sets no bound. |
+| `max_prediction` | none | The highest value worth preparing for, in the same way. |
 
 With the defaults, a number takes about 10 to 35 ns in a long sweep, and 170 ns if it's
 random. bench/main.stet measures that. Large options cost much more: a random number takes about
 2 µs with 256 `recent_strays` and 100 µs with 1,024, and short runs of equal size take about 17 µs a
 number with 256 `max_candidates`.
+
+## The range
+The range is `min_prediction` to `max_prediction`, with both included. If the lowest is above the
+highest, nothing is listed.
+- `predictions` gives the list that it would with no range, in the same order, without the values
+  outside. A sweep looks no further ahead to make up for those, but its later values that lie inside
+  are still listed.
+- A value that was left out is never wasted, and is no hit if it comes.
+- The range doesn't filter the stream. A sweep whose next value is outside still counts as one that
+  predicts, so it keeps its place and its trust, and may skip.
+- `predictions` stops looking once every sweep has left the range for good, so a huge `ahead` gives
+  all that's left of a file. It still takes time for each value until then, so keep `ahead` small
+  if a sweep may be far from the range and moving toward it, or may repeat values inside it forever.
+- Options that earlier releases stored read back with no bounds. But those releases refuse options
+  in this release's bytes, even with no bounds, and ignore the bounds in its JSON.
 
 ## Skipping
 With a `max_skip`, a sweep carries on past holes. A scan of 10,000 pages with a tenth missing is
@@ -139,12 +161,16 @@ With any numbers and options:
   fewer than `max_misses` times in a row, and its next value fits in an Int. That goes for a new
   block too. Each skip counts as one miss and as no confirmation, so a sweep never predicts after
   `max_misses` skips in a row.
-- `predictions` lists exactly the next `ahead` values of those sweeps, nearest first and none twice.
-  A sweep's values end before the first one that doesn't fit in an Int.
+- `predictions` lists exactly the next `ahead` values of those sweeps that lie in the range, nearest
+  first and none twice. So it never lists a value outside, however far ahead you ask. A sweep's
+  values end before the first one that doesn't fit in an Int.
+- The range has no say in whether a candidate is a sweep, is trusted to predict, may skip to a
+  number or may lose its place.
 - A number counts as a hit exactly when `predictions()` listed it just before it came.
-- A prediction is counted whenever the sweep that took a number goes on to predict. The wasted ones
-  are those that neither came true nor are still waiting, and their count never falls. No count in
-  a tracker's stats is negative, and both shares are from 0 to 1.
+- A prediction is counted whenever the sweep that took a number goes on to predict a next value in
+  the range, and only then. The wasted ones are those that neither came true nor are still waiting,
+  and their count never falls. No count in a tracker's stats is negative, and both shares are from 0
+  to 1.
 - A number that a candidate expects always goes to a candidate. So does one that a sweep may skip
   to. So does one that lines up with two strays that the tracker still holds, if a place is free or
   some candidate is idle. That's one that has missed and isn't predicting, once the new number has
@@ -168,11 +194,14 @@ The proofs stop at these limits:
 ## What's only tested
 - That whole sweeps and blocks are found, and how deep they nest with a given `max_candidates`.
 - Which of several candidates gets a number, which strays are held and which of them start one.
+- That the range never changes which sweep a number is in, or whether it's a stray, over a whole
+  stream. Trackers with and without one are compared after every number.
+- That `predictions` stops looking soon after every sweep has left the range.
 - That an outcome's `skipped` is the size of the gap that its sweep records.
 - Which candidate loses its place, and that sweeps which ended long ago don't keep new ones out.
-- The order of predictions that are equally far ahead.
+- The order of predictions that are equally far ahead, and that a range keeps it.
 - That each share is the right fraction, and the hits and wasted predictions in `untangle`'s report.
-- The text of a description, that a pattern reads back as it was stored, and `==` on sweeps.
+- The text of a description, that patterns and options read back as stored, and `==` on sweeps.
 - That a new program can add the package with no error, and that the example above prints what it
   shows. `stet test --scripts` checks both. That takes seconds, or about a minute the first time on
   a machine, since adding the package proves it. `sh slow/install.sh` always starts with an empty
