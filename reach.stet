@@ -1,6 +1,5 @@
 // Why a sweep has nothing more to list, once a whole row of it is out of the range's reach.
 
-import ./gaps { skipped_before_bounds }
 import ./options { Options }
 import ./pattern { Pattern }
 

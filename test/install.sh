@@ -1,9 +1,9 @@
 #!/bin/sh
 # Adds the package to a new program as README.md says, and checks what its example prints.
 #
-# This is the quick form of slow/install.sh. It keeps this machine's cache, so `stet add` only proves
-# what has changed since the last run, and it makes no release. It adds the package as it is, since
-# those proofs are where adding it has failed before.
+# This is the quick form of slow/install.sh. It keeps this machine's cache, so `stet add` only
+# proves what has changed since the last run, and it makes no release. It adds the package as it is,
+# since those proofs are where adding it has failed before.
 set -eu
 
 package=$PWD
