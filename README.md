@@ -145,7 +145,7 @@ random number takes about 140 ns with a `max_skip` of 0, 250 ns with 4, and 2 µ
 `at` takes time for each gap, so use `expand` to get many numbers.
 
 ## What's proved
-With any numbers and options:
+With any numbers and any valid options:
 - Each number is in exactly one place: a sweep, a candidate or the strays. The counts of numbers in
   sweeps and of strays add up to the numbers passed in, and each finished sweep is handed to you.
   The count in sweeps never falls.
@@ -167,23 +167,28 @@ With any numbers and options:
 - The range has no say in whether a candidate is a sweep, is trusted to predict, may skip to a
   number or may lose its place.
 - A number counts as a hit exactly when `predictions()` listed it just before it came.
-- A prediction is counted whenever the sweep that took a number goes on to predict a next value in
-  the range, and only then. The wasted ones are those that neither came true nor are still waiting,
-  and their count never falls. No count in a tracker's stats is negative, and both shares are from 0
-  to 1.
-- A number that a candidate expects always goes to a candidate. So does one that a sweep may skip
-  to. So does one that lines up with two strays that the tracker still holds, if a place is free or
-  some candidate is idle. That's one that has missed and isn't predicting, once the new number has
-  gone by too.
+- One prediction is counted each time that a sweep takes a number and then predicts a next value in
+  the range. It's wasted if it's no longer waiting and wasn't a hit. So if two sweeps predict the
+  same value and it comes once, only one has a hit, and the other's may be wasted.
+- The wasted count never falls. No count in a tracker's stats is negative, and both shares are from
+  0 to 1.
+- A number goes to a candidate if one expects it, or if a sweep may skip to it.
+- So does a number that lines up with two strays that the tracker still holds, if a place is free or
+  some candidate is idle. An idle candidate has missed and isn't predicting. The new number counts
+  toward its wait.
 - An outcome reports a skip exactly when no candidate expects the number and some sweep may skip to
   it. Its `skipped` is then the shortest skip that's allowed.
 - `push` finishes a sweep only when every place is taken, and only one that's idle.
 - A tracker holds no more candidates and strays than the options allow, and no description has more
   than 34 levels of `nesting`.
 - `push`, `predictions`, `stats`, `open_sweeps`, `finish`, `untangle` and a sweep's `expand` and
-  `skipped_values` always end, and no integer makes them panic.
+  `skipped_values` always end, and no number in the stream makes them panic.
 
 The proofs stop at these limits:
+- They don't say that any sweep is found, so a stray may not be random. REVIEWS.md has three plain
+  runs that come out as all strays.
+- `ahead` has to be from 0 to 2^56, which is `Size.largest()`. Any other, such as `Int.max_value()`,
+  panics at your call. So does an option that its type doesn't allow, such as a `patience` of 0.
 - A tracker takes 2^56 numbers in all, which is over 20 years' worth, and `push` then panics. So
   a program that says `must not panic` can't use a tracker. `must only panic explicitly` works.
 - They don't cover running out of memory or time. What `expand` and `predictions` take grows with
@@ -192,7 +197,8 @@ The proofs stop at these limits:
   So does `skipped_values`, if those don't. `at` returns none instead.
 
 ## What's only tested
-- That whole sweeps and blocks are found, and how deep they nest with a given `max_candidates`.
+- That whole sweeps and blocks are found, and how deep they nest with a given `max_candidates`. The
+  search for hidden sweeps uses starts that are random and far apart.
 - Which of several candidates gets a number, which strays are held and which of them start one.
 - That the range never changes which sweep a number is in, or whether it's a stray, over a whole
   stream. Trackers with and without one are compared after every number.
