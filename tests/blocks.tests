@@ -117,3 +117,12 @@ test "evenly spaced runs that take strict turns are one block" {
   expect patterns_in(numbers)
     == [Pattern { start: 0, stride: 1000, size: 27, nesting: [Rows { size: 3, offset: 1 }] }]
 }
+
+test "a block's rows may lie so close that numbers of different rows line up" {
+  width = each(3..=6)
+  row_gap = each(1..=3)
+  block_gap = each(4..=6)
+  rows = repeat(run(0, 1, width), width + row_gap, each(3, 4))
+  numbers = repeat(rows, rows.size / width * (width + row_gap) + block_gap, 5)
+  expect patterns_in(numbers).map(pattern => pattern.expand()) == [numbers]
+}

@@ -1,6 +1,7 @@
 // Runs that take turns from round starts, so that the numbers of one turn line up too.
 
-import strides { untangle }
+import random
+import strides { Options, untangle }
 import ./helpers { interleave, repeat, run }
 
 // Runs that start a million apart.
@@ -32,4 +33,57 @@ test "turns that repeat one row are a block, and not a run for each column" {
     == ["30,000 numbers from 0 by 1000000, in rows of 3 that start 8 apart"]
   expect untangle(repeat(run(0, 1, 3), 100, 3)).sweeps.map(sweep => "{sweep}")
     == ["9 numbers from 0 by 1, in rows of 3 that start 100 apart"]
+}
+
+test "nine tenths of up to eight arrays are predicted, whatever their items' sizes" (seed: u64) {
+  var rng = random.new(seed)
+  numbers = arrays(List.filled_by(3 + rng.below(6), _ => 4 + 4 * rng.below(4)), 1000)
+  expect 10 * untangle(numbers).stats.hits >= 9 * numbers.size
+}
+
+test "runs that take turns don't stay strays, however their starts and strides line up" (
+  seed: u64,
+) {
+  var rng = random.new(seed)
+  count = 3 + rng.below(6)
+  var bases = run(0, 1_000_000, count)
+  if rng.below(2) == 0 { rng.shuffle(edit bases) }
+
+  // A start that's a few strides past a round one lines up with numbers of other turns.
+  (stride_count, shift_count) = (1 + rng.below(5), 1 + rng.below(4))
+  runs = bases.map(base => {
+    run(base + 8 * rng.below(shift_count), 8 - 8 * rng.below(stride_count), 300)
+  })
+
+  var numbers = List<Int>(), noise_count = 0
+  is_noisy = rng.below(2) == 0
+  for number in interleave(runs) {
+    numbers.push(number)
+    if is_noisy and rng.below(3) == 0 {
+      numbers.push(rng.below(1 << 60))
+      noise_count += 1
+    }
+  }
+
+  expect untangle(numbers).stats.strays - noise_count <= 30 * count
+}
+
+test "runs whose turns line up are found with the least options that README.md advises" {
+  count = each(3..=16)
+  group_size = each(3, 4)
+  strides =
+    List.filled_by(count, index => 1 + index % group_size + 20 * (index / group_size).pow(3))
+  options = Options { max_candidates: count, recent_strays: 2 * count, patience: count }
+  report = untangle(arrays(strides, 200), options)
+  long = report.sweeps.filter(sweep => sweep.pattern.size >= 180)
+  expect long.map(sweep => sweep.pattern.stride).sorted() == strides
+}
+
+test "runs whose lines overlap in time, and so make no block, are found in few places" {
+  // The first run lines up with the next turn's numbers of the others.
+  count = each(3, 4)
+  runs = List.filled_by(count, index => run(index * 1_000_000 + 8 * max(index - 1, 0), 8, 200))
+  report = untangle(interleave(runs), Options { max_candidates: count, patience: count })
+  expect report.sweeps.map(sweep => sweep.pattern.stride) == List.filled(count, 8)
+  expect report.stats.strays <= 10 * count
 }
