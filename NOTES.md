@@ -1,7 +1,9 @@
 # Notes
 
 ## Open questions about the spec
-None.
+- Should a description's count have commas? The ticket on orderly streams says that "30000 numbers
+  from 0 by 1000000, …" stays as it is, but the package printed "30,000 numbers" before it too. The
+  commas stay.
 
 ## Rules that must always hold
 1. Every number that I pass in is counted once: in one sweep, or as a stray.
@@ -17,6 +19,8 @@ None.
 9. No value outside the range, `min_prediction` to `max_prediction`, is ever listed as a prediction,
    however far ahead I ask.
 10. The range never changes which sweep a number is in, or whether it's a stray.
+11. Runs that take turns don't stay strays because their starts are round, while the options have
+    room for them.
 
 ## Other rules
 - A sweep misses each time that `patience` numbers go by without the one that it expects.
@@ -41,8 +45,19 @@ None.
 - A sweep whose next value is outside the range still counts as predicting in the rules below, so it
   keeps its place, comes first for a number that it expects, and may skip.
 - Assignment is greedy. Three numbers that line up by chance start a candidate, even if each was the
-  first of its own sweep. Those sweeps then begin one number late, and the three stay strays.
-  But runs that have one stride, start evenly spaced and take strict turns come out as one block.
+  first of its own sweep. Those sweeps then begin late, and the three stay strays. But runs that
+  have one stride, start evenly spaced and take strict turns come out as one block.
+- If a number lines up with several pairs of strays, the newest second one wins, and then the newest
+  first one.
+- A tracker remembers the last 2 × `recent_strays` numbers that no sweep took, until `finish`. A
+  number continues a *trail* if it's evenly spaced with four of them, in order, and the last of the
+  four is among the newest `recent_strays` / 2. Of several trails, the one that ends newest counts.
+- A number that continues a trail starts a candidate only by the trail's step, and is a stray until
+  two such strays are held. But it starts its line as usual if the trail's step is a positive
+  multiple of the line's, as in a scan with holes, or if the trail's last number was in a line of
+  the same stride, as in a block's column.
+- Neither exception applies while a short candidate of that stride began during another, and starts
+  one step of the trail after it. Such rows can't become a block.
 - If several candidates expect a number, one that predicts gets it, and then the one that had a
   number most recently.
 - A new candidate only replaces one that has missed and isn't predicting. If there's none, its

@@ -57,6 +57,11 @@ demo/main.stet is a longer example.
 - A number goes to a candidate that expects it, or else to a sweep that may skip to it. Otherwise,
   if it's evenly spaced with two recent strays, the three start a candidate. Otherwise it's a stray.
   A stride may be negative or 0.
+- Runs that take turns from round starts can line up with each other, as 4, 1008 and 2012 do after
+  0, 1000 and 2000. So a number that's evenly spaced with four recent ones that no sweep took is kept
+  for that run, unless its other line looks like a block's next row or a scan with holes. Such runs
+  begin about four turns late. Where a turn is long enough to be a sweep, as with five runs by 1 to
+  5, those first turns come out as sweeps of their own.
 - A candidate counts as a sweep once it has 3 + `confirmations` numbers. Until then its numbers
   count as strays, and they stay strays if it never does. It predicts once it has been confirmed
   since it last stopped.
@@ -174,19 +179,19 @@ With any numbers and any valid options:
   0 to 1.
 - A number goes to a candidate if one expects it, or if a sweep may skip to it.
 - So does a number that lines up with two strays that the tracker still holds, if a place is free or
-  some candidate is idle. An idle candidate has missed and isn't predicting. The new number counts
-  toward its wait.
+  some candidate is idle, unless it's also evenly spaced with four numbers that the tracker
+  remembers. An idle candidate has missed and isn't predicting. The new number counts toward its
+  wait.
 - An outcome reports a skip exactly when no candidate expects the number and some sweep may skip to
   it. Its `skipped` is then the shortest skip that's allowed.
 - `push` finishes a sweep only when every place is taken, and only one that's idle.
-- A tracker holds no more candidates and strays than the options allow, and no description has more
-  than 34 levels of `nesting`.
+- A tracker holds no more candidates and strays than the options allow, and remembers at most 4
+  times `recent_strays` numbers besides. No description has more than 34 levels of `nesting`.
 - `push`, `predictions`, `stats`, `open_sweeps`, `finish`, `untangle` and a sweep's `expand` and
   `skipped_values` always end, and no number in the stream makes them panic.
 
 The proofs stop at these limits:
-- They don't say that any sweep is found, so a stray may not be random. REVIEWS.md has three plain
-  runs that come out as all strays.
+- They don't say that any sweep is found, so a stray may not be random.
 - `ahead` has to be from 0 to 2^56, which is `Size.largest()`. Any other, such as `Int.max_value()`,
   panics at your call. So does an option that its type doesn't allow, such as a `patience` of 0.
 - A tracker takes 2^56 numbers in all, which is over 20 years' worth, and `push` then panics. So
@@ -198,8 +203,10 @@ The proofs stop at these limits:
 
 ## What's only tested
 - That whole sweeps and blocks are found, and how deep they nest with a given `max_candidates`. The
-  search for hidden sweeps uses starts that are random and far apart.
-- Which of several candidates gets a number, which strays are held and which of them start one.
+  search for hidden sweeps uses starts that are random and far apart, and for plain runs round ones
+  too.
+- Which of several candidates gets a number, which strays are held and which of them start one,
+  which numbers are remembered, and which are kept for a run.
 - That the range never changes which sweep a number is in, or whether it's a stray, over a whole
   stream. Trackers with and without one are compared after every number.
 - That `predictions` stops looking soon after every sweep has left the range.

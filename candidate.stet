@@ -231,6 +231,10 @@ pub fn Candidate.id(self) -> Size { @sweep.first_position }
 
 pub fn Candidate.size(self) -> Size { @sweep.pattern.size }
 
+pub fn Candidate.is_run_by(self, stride: Int) -> Bool {
+  @sweep.pattern.stride == stride and @sweep.pattern.nesting.is_empty()
+}
+
 // Whether it's too long to be put down to chance. Until then, its numbers count as strays.
 pub fn Candidate.is_sweep(self, options: Options) -> Bool {
   claim result == (@sweep.members.size >= 3 + options.confirmations)

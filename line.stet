@@ -1,6 +1,7 @@
 // Finds evenly spaced numbers among the strays, which is how a progression starts.
 
 const bucket_bits = 12
+pub const bucket_count = 1 << bucket_bits
 
 // A number of the stream, and how many numbers came before it.
 pub data Entry { position: Size, number: Int }
@@ -28,6 +29,12 @@ pub spec fn Line.leads_to(self, strays: [Entry], number: Int) -> Bool {
     and strays[@second].number - strays[@first].number == number - strays[@second].number
 }
 
+pub fn Line.stride(self, strays: [Entry], number: Int) -> Int {
+  proved require @leads_to(strays, number)
+
+  steady_step(strays[@first].number, strays[@second].number, number) else never
+}
+
 // Looks for two strays that are evenly spaced with a number that came after them. It prefers the
 // newest second one, and then the newest first one.
 pub fn find_line(strays: [Entry], number: Int) -> Line? {
@@ -38,7 +45,7 @@ pub fn find_line(strays: [Entry], number: Int) -> Line? {
 
   // Most random numbers line up with nothing. Marking the strays in a table rules out most of the
   // second ones at one look each, where trying every pair would take ten times as long.
-  var marked = [false; 1 << bucket_bits]
+  var marked = [false; bucket_count]
   for index, stray in strays {
     invariant every done in 0..index { marked[bucket(strays[done].number)] }
 
@@ -64,7 +71,19 @@ pub fn find_line(strays: [Entry], number: Int) -> Line? {
   none
 }
 
+// Looks for such a line whose second stray is a certain number.
+pub fn find_line_through(strays: [Entry], middle: Int, number: Int) -> Line? {
+  claim if result is some(line) { line.leads_to(strays, number) }
+
+  second = try strays.find_last_where(stray => stray.number == middle)
+  first = try strays[..second].find_last_where(stray => {
+    steady_step(stray.number, middle, number) is not none
+  })
+
+  Line { first, second }
+}
+
 // A multiplicative hash, which spreads out aligned numbers such as file offsets.
-fn bucket(number: Int) -> Int {
+pub fn bucket(number: Int) -> Int {
   Int((u64.wrap(number) *% 0x9e37_79b9_7f4a_7c15) >> (64 - bucket_bits))
 }

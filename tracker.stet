@@ -2,12 +2,13 @@
 
 import ./candidate { Candidate }
 import ./gaps { GapSize }
-import ./line { Entry, Line, find_line, in_stream_order }
+import ./line { Entry, Line, find_line, find_line_through, in_stream_order }
 import ./options { Options, SkipCount }
 import ./outcome { Outcome, are_first_positions, gives_id }
 import ./reach { a_row_away_is_for_good, is_away_during, is_away_for_good }
 import ./stats { Stats }
 import ./sweep { Sweep, in_starting_order, matching_is_as_told }
+import ./trail { Memory, Trace }
 
 pub type Tracker {
   options: Options,
@@ -15,6 +16,7 @@ pub type Tracker {
   // Both lists have the oldest first.
   candidates: List<Candidate> = [],
   strays: List<Entry> = [],
+  memory: Memory = Memory(),
   // How many numbers the tracker has let go of, in finished sweeps and as strays.
   finished_count: Size = 0,
   dropped_count: Size = 0,
@@ -62,6 +64,7 @@ pub type Tracker {
   claim @prediction_count <= @now
   // Memory doesn't grow with the stream.
   claim @candidates.size <= @options.max_candidates and @strays.size <= @options.recent_strays
+  claim @memory.traces.size <= 4 * @options.recent_strays
   // No sweep has more gaps, or a longer one, than the options allow.
   claim every each in @candidates { each.sweep.is_within(@options) }
   claim every sweep in @finished { sweep.is_within(@options) }
@@ -227,9 +230,12 @@ pub fn Tracker.push(edit self, number: Int) -> Outcome {
     result.candidate is not none and (old self).may_skip(result.skipped, number)
   }
 
-  // Nor is one that lines up with two recent strays, if there's a place for the three.
+  // Nor is one that lines up with two recent strays, if there's a place for the three, unless
+  // it may belong to a longer run.
   claim every line: Line {
-    if line.leads_to(old @strays, number) and (old self).has_room() { result.candidate is not none }
+    if line.leads_to(old @strays, number) and (old self).has_room() {
+      result.candidate is not none or (old @memory).has_trail_to(number, @options)
+    }
   }
 
   // A sweep is only finished when its place is needed, and only if it's idle by then.
@@ -269,13 +275,16 @@ pub fn Tracker.push(edit self, number: Int) -> Outcome {
     return @settle(index, Outcome { skipped }, ids_before)
   }
 
-  if find_line(@strays, number) is some(line) {
+  if @choose_line(number) is some(line) {
+    @memory.add(Trace { number, stride: line.stride(@strays, number) }, @options)
     finished = @make_room()
     if @candidates.size < @options.max_candidates {
       absorbed: List<Size> = [@strays[line.second].position]
       @start(line, number)
       return @settle(@candidates.size - 1, Outcome { absorbed, finished }, ids_before)
     }
+  } else {
+    @memory.add(Trace { number, stride: none }, @options)
   }
 
   @add_stray(number)
@@ -415,6 +424,7 @@ pub fn Tracker.finish(edit self) -> List<Sweep> {
   @dropped_count += @strays.size
   @dropped = proof_only(@dropped + @strays)
   @strays.clear()
+  @memory = Memory()
   sweeps.sort_by(sweep => sweep.first_position)
   sweeps
 }
@@ -526,6 +536,43 @@ fn Tracker.find_skip(self, number: Int) -> Skip? {
   best
 }
 
+// Looks for the two strays that a number should start a candidate with. One that continues a trail
+// is kept for that run, and waits as a stray until the run has two.
+fn Tracker.choose_line(self, number: Int) -> Line? {
+  claim if result is some(line) { line.leads_to(@strays, number) }
+  claim every line: Line {
+    if line.leads_to(@strays, number) {
+      result is not none or @memory.has_trail_to(number, @options)
+    }
+  }
+
+  line = try find_line(@strays, number)
+  previous = @memory.find_trail(number, @options) else return line
+
+  // A trail says nothing against a line that it's a part of, as in a scan with holes. Nor does one
+  // that crosses other lines of this stride, as a block's column does, if those can be its rows.
+  (stride, step) = (line.stride(@strays, number), i128(number) - previous)
+  is_along = stride != 0 and step % stride == 0 and step / stride > 0
+  if (is_along or @memory.has_in_line(previous, stride, @options))
+      and not @has_overlapping_rows(stride, step) {
+    return line
+  }
+
+  find_line_through(@strays, previous, number)
+}
+
+// Whether a short run began before a like one had ended, which starts `offset` before it. Such runs
+// never become a block.
+fn Tracker.has_overlapping_rows(self, stride: Int, offset: i128) -> Bool {
+  @candidates.any(row => {
+    not row.is_sweep(@options) and row.is_run_by(stride) and @candidates.any(above => {
+      i128(row.sweep.pattern.start) - above.sweep.pattern.start == offset
+        and above.is_run_by(stride)
+        and above.id() < row.id() < above.sweep.last_position
+    })
+  })
+}
+
 // Gives a candidate a number that it expects or may skip to, and returns whether that was a hit.
 // It's inline so that an expected number pays nothing for skipping.
 inline fn Tracker.extend(edit self, index: Size, number: Int, skipped: SkipCount) -> Bool {
@@ -551,6 +598,10 @@ inline fn Tracker.extend(edit self, index: Size, number: Int, skipped: SkipCount
   @ids = proof_only(@ids + [@candidates[index].id()])
   edit chosen = @candidates[index]
   is_hit = skipped == 0 and chosen.lists_next(@now, @options)
+  if not chosen.is_sweep(@options) {
+    @memory.add(Trace { number, stride: chosen.sweep.pattern.stride }, @options)
+  }
+
   entry = Entry { position: @now, number }
   if skipped == 0 { chosen.confirm(entry, @options) } else { chosen.skip(entry, skipped, @options) }
 

@@ -3,7 +3,8 @@
 
 import random
 import strides { Gap, Options, Stats, Sweep, Tracker }
-import ./streams { any_options, any_stream, with_any_range }
+import ./helpers { interleave }
+import ./streams { any_options, any_stream, any_turns, with_any_range }
 
 // A number, and the values that were passed over to reach it.
 data Seen { position: Int, number: Int, skipped: List<Int> = [] }
@@ -40,6 +41,8 @@ fn Group.contents(self) -> Contents {
 
 fn Group.last_position(self) -> Int { @members[@members.size - 1].position }
 
+fn Group.stride(self) -> i128 { i128(@values[1]) - @values[0] }
+
 // The next number is the one a row back, moved as far as the second row is from the first.
 fn Group.next(self) -> Int? {
   row = @row_sizes[@row_sizes.size - 1]
@@ -70,10 +73,18 @@ fn are_rows(a: Group, b: Group, c: Group) -> Bool {
   })
 }
 
+// A number that no sweep took. If it made or continued a line, this has three values of that.
+data Remembered { number: Int, line: List<i128> = [] }
+
+fn on_line(number: Int, stride: i128) -> Remembered {
+  Remembered { number, line: [number - 2 * stride, number - stride, i128(number)] }
+}
+
 data Model {
   options: Options,
   groups: List<Group> = [],
   strays: List<Seen> = [],
+  remembered: List<Remembered> = [],
   finished: List<Contents> = [],
   count: Int = 0,
   hits: Int = 0,
@@ -117,6 +128,10 @@ fn Model.push(edit self, number: Int) -> Int {
     .min_by(group => ((group.skip_to(number, @options) else []).size, group.waited))
   skipped = skipper?.skip_to(number, @options) else []
 
+  if taker is some(group) and not is_sweep(group, @options) {
+    @remember(on_line(number, group.stride()))
+  }
+
   for edit group in @groups {
     was_listed = is_listed(group, @options)
     if taker == group {
@@ -148,15 +163,66 @@ fn Model.push(edit self, number: Int) -> Int {
   skipped.size
 }
 
+fn Model.remember(edit self, remembered: Remembered) {
+  @remembered.push(remembered)
+  if @remembered.size > 2 * @options.recent_strays { _ = @remembered.remove(0) }
+}
+
+// Returns the last of four remembered numbers that are evenly spaced with this one.
+fn Model.trail_before(self, number: Int) -> Int? {
+  for age in 1..=min(@remembered.size, @options.recent_strays / 2) {
+    last = @remembered[@remembered.size - age].number
+    var found = 0
+    for each in @remembered[..@remembered.size - age] {
+      if found < 3 and each.number == last - (3 - found) * (i128(number) - last) { found += 1 }
+    }
+
+    if found == 3 { return last }
+  }
+
+  none
+}
+
+// Whether a line may be a row or a scan, though its third number continues a trail from `last`.
+fn Model.keeps_line(self, line: [Int], last: Int) -> Bool {
+  stride = i128(line[1]) - line[0]
+  step = i128(line[2]) - last
+  is_in_row = (stride != 0 and step == stride * max(1, step / stride)) or @remembered.any(each => {
+    each.line.has(i128(last)) and each.line[1] - each.line[0] == stride
+  })
+
+  runs = @groups.filter(group => group.row_sizes == [1] and group.stride() == stride)
+  is_in_row and not runs.any(above => runs.any(below => {
+    not is_sweep(below, @options)
+      and i128(below.values[0]) - above.values[0] == step
+      and above.members[0].position < below.members[0].position < above.last_position()
+  }))
+}
+
 fn Model.start(edit self, third: Seen) -> Bool {
-  var pair: (Seen, Seen)? = none
+  var pairs = List<(Seen, Seen)>()
   for index, second in @strays {
     for first in @strays[..index] {
-      if i128(first.number) + third.number == 2 * i128(second.number) { pair = (first, second) }
+      if i128(first.number) + third.number == 2 * i128(second.number) {
+        pairs.push((first, second))
+      }
     }
   }
 
-  (first, second) = pair else return false
+  var pair = pairs.last()
+  if pair is some((first, second)) and @trail_before(third.number) is some(last) {
+    line = [first.number, second.number, third.number]
+    if not @keeps_line(line, last) {
+      pair = pairs.last_where(((_, middle)) => middle.number == last)
+    }
+  }
+
+  (first, second) = pair else {
+    @remember(Remembered { number: third.number })
+    return false
+  }
+
+  @remember(on_line(third.number, i128(second.number) - first.number))
   if @groups.size == @options.max_candidates and not @make_room() { return false }
   @strays.retain(stray => stray != first and stray != second)
   @groups.push(Group {
@@ -269,4 +335,10 @@ test "the tracker agrees with the model when it has a range" (seed: u64) {
   options = any_options(edit rng)
   numbers = any_stream(edit rng)
   expect_agreement(numbers, with_any_range(edit rng, options, numbers))
+}
+
+test "the tracker agrees with the model on runs whose turns line up" (seed: u64) {
+  var rng = random.new(seed)
+  options = Options { ..any_options(edit rng), recent_strays: 4 + rng.below(20) }
+  expect_agreement(interleave(any_turns(edit rng, 30)), options)
 }

@@ -1,5 +1,6 @@
 // Worked cases of when a run skips, and what that does to its trust.
 
+import random
 import strides { Gap, Options, Outcome, Tracker, untangle }
 import ./helpers { patterns_in, push_all, repeat, run, tracker_after, without }
 
@@ -30,6 +31,13 @@ test "a sweep carries on past a hole, and says where it was" {
 
 test "by default, a hole ends its sweep" {
   expect patterns_in(run(0, 1, 10) + run(12, 1, 8)).map(pattern => pattern.size) == [10, 8]
+}
+
+test "the stretches between a scan's holes are found, though the numbers left over line up" {
+  var rng = random.new(1)
+  numbers = run(0, 1, 10_000).filter(_ => rng.below(10) > 0)
+  stats = untangle(numbers).stats
+  expect stats.strays < 1000 and stats.hits > 5000
 }
 
 test "a sweep skips no more than max_skip values" {

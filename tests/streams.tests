@@ -75,3 +75,13 @@ fn any_sweep(edit rng: random.Rng, range: Int, has_holes: Bool) -> List<Int> {
 
   kept
 }
+
+// Up to eight runs from round starts, whose numbers line up with each other's if they take turns.
+pub fn any_turns(edit rng: random.Rng, size: Size) -> List<List<Int>> {
+  var bases = run(0, 1_000_000, 3 + rng.below(6))
+  if rng.below(2) == 0 { rng.shuffle(edit bases) }
+
+  // A start that's a few strides past a round one lines up with numbers of other turns.
+  (stride_count, shift_count) = (1 + rng.below(5), 1 + rng.below(4))
+  bases.map(base => run(base + 8 * rng.below(shift_count), 8 - 8 * rng.below(stride_count), size))
+}

@@ -2,7 +2,8 @@
 
 import random
 import strides { Options, untangle }
-import ./helpers { interleave, repeat, run }
+import ./helpers { interleave, push_all, repeat, run, tracker_after }
+import ./streams { any_turns }
 
 // Runs that start a million apart.
 fn arrays(strides: [Int], turns: Size) -> List<Int> {
@@ -45,16 +46,7 @@ test "runs that take turns don't stay strays, however their starts and strides l
   seed: u64,
 ) {
   var rng = random.new(seed)
-  count = 3 + rng.below(6)
-  var bases = run(0, 1_000_000, count)
-  if rng.below(2) == 0 { rng.shuffle(edit bases) }
-
-  // A start that's a few strides past a round one lines up with numbers of other turns.
-  (stride_count, shift_count) = (1 + rng.below(5), 1 + rng.below(4))
-  runs = bases.map(base => {
-    run(base + 8 * rng.below(shift_count), 8 - 8 * rng.below(stride_count), 300)
-  })
-
+  runs = any_turns(edit rng, 300)
   var numbers = List<Int>(), noise_count = 0
   is_noisy = rng.below(2) == 0
   for number in interleave(runs) {
@@ -65,7 +57,7 @@ test "runs that take turns don't stay strays, however their starts and strides l
     }
   }
 
-  expect untangle(numbers).stats.strays - noise_count <= 30 * count
+  expect untangle(numbers).stats.strays - noise_count <= 30 * runs.size
 }
 
 test "runs whose turns line up are found with the least options that README.md advises" {
@@ -86,4 +78,21 @@ test "runs whose lines overlap in time, and so make no block, are found in few p
   report = untangle(interleave(runs), Options { max_candidates: count, patience: count })
   expect report.sweeps.map(sweep => sweep.pattern.stride) == List.filled(count, 8)
   expect report.stats.strays <= 10 * count
+}
+
+test "five runs are found, though their first turns are sweeps too" {
+  sweeps = untangle(arrays([1, 2, 3, 4, 5], 10_000)).sweeps
+  (long, short) = (
+    sweeps.filter(sweep => sweep.pattern.size > 5),
+    sweeps.filter(sweep => sweep.pattern.size == 5),
+  )
+  expect long.map(sweep => sweep.pattern.stride).sorted() == [1, 2, 3, 4, 5]
+  expect short.size == 4
+}
+
+test "a finished stream leaves no trail for the next" {
+  var tracker = tracker_after(arrays([4, 8, 12], 4))
+  _ = tracker.finish()
+  _ = push_all(edit tracker, [16, 1_000_032])
+  expect tracker.push(2_000_048).candidate == 12
 }

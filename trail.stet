@@ -1,0 +1,85 @@
+// Remembers the numbers that no sweep took, to notice a run whose numbers keep going elsewhere.
+//
+// If runs take turns from evenly spaced starts, each turn can line up and start a candidate that
+// comes to nothing. No run then has two strays left to start from, but each leaves a trail here.
+
+import ./line { bucket, bucket_count }
+import ./options { Options }
+
+// A number, and the stride of the line that it was the third or a later number of, if any.
+pub data Trace { number: Int, stride: Int? }
+
+pub type Memory {
+  // The oldest is first. Those that no longer count are removed many at a time, which is quicker.
+  pub readonly traces: List<Trace> = [],
+  // As in `find_line`, this table of their numbers rules out most trails at a look.
+  marked: [Bool; bucket_count] = [false; bucket_count],
+}
+
+pub fn Memory.new() -> Memory { Memory {} }
+
+// The traces that count. They're twice as many as the strays, since a number follows four on a
+// trail and two on a line.
+fn Memory.latest(self, options: Options) -> [Trace] {
+  @traces.last_items(2 * min(options.recent_strays, @traces.size))
+}
+
+pub fn Memory.add(edit self, trace: Trace, options: Options) {
+  claim @traces.size <= max(old @traces.size, 4 * options.recent_strays)
+
+  if @traces.size / 4 >= options.recent_strays {
+    @traces.remove_range(0, 2 * options.recent_strays)
+    @marked.fill(false)
+    for kept in @traces { @marked[bucket(kept.number)] = true }
+  }
+
+  @traces.push(trace)
+  @marked[bucket(trace.number)] = true
+}
+
+// Whether a number is evenly spaced with four that are remembered, in the order that they came.
+pub spec fn Memory.has_trail_to(self, number: Int, options: Options) -> Bool {
+  any last in 0..@latest(options).size { ends_trail(@latest(options), last, number) }
+}
+
+spec fn ends_trail(traces: [Trace], last: Int, number: Int) -> Bool {
+  step = number - traces[last].number
+  any third in 0..last {
+    traces[third].number == number - 2 * step and any second in 0..third {
+      traces[second].number == number - 3 * step
+        and any first in 0..second { traces[first].number == number - 4 * step }
+    }
+  }
+}
+
+// Looks for a trail that a number continues, and returns the last number on it. That has to be in
+// the newest quarter of a full memory, as a run's is if four of its turns fit. The newest wins.
+pub fn Memory.find_trail(self, number: Int, options: Options) -> Int? {
+  claim if result is not none { @has_trail_to(number, options) }
+
+  traces = @latest(options)
+  for last in reverse max(0, traces.size - options.recent_strays / 2)..traces.size {
+    // If this wraps, there's no such trail, and the exact test below finds none.
+    rough_step = number -% traces[last].number
+    if not [2, 3, 4].all(back => @marked[bucket(number -% back *% rough_step)]) { continue }
+
+    step = i128(number) - traces[last].number
+    third = find_last(traces[..last], number - 2 * step) else continue
+    second = find_last(traces[..third], number - 3 * step) else continue
+    if find_last(traces[..second], number - 4 * step) is not none { return traces[last].number }
+  }
+
+  none
+}
+
+fn find_last(traces: [Trace], wanted: i128) -> Int? {
+  number = try Int.of(wanted)
+  traces.find_last_where(trace => trace.number == number)
+}
+
+// Whether a number is on a line with this stride, at most two steps before a remembered one.
+pub fn Memory.has_in_line(self, number: Int, stride: Int, options: Options) -> Bool {
+  @latest(options).any(trace => {
+    trace.stride == stride and [0, 1, 2].any(back => trace.number - back * i128(stride) == number)
+  })
+}
