@@ -2,7 +2,7 @@
 
 import random
 import strides { Options, untangle }
-import ./helpers { interleave, noise, repeat, run, tracker_after }
+import ./helpers { interleave, noise, push_all, repeat, run, tracker_after }
 import ./streams { any_options, any_stream }
 
 test "sweeps that ended long ago don't keep narrow blocks from being found" {
@@ -11,6 +11,40 @@ test "sweeps that ended long ago don't keep narrow blocks from being found" {
   report = untangle(old_sweeps + noise(4000) + interleave(blocks))
   expect report.stats.strays == 4000
   expect report.sweeps[16..].map(sweep => sweep.expand()) == blocks
+}
+
+// Scans of 10 pages take turns and end, and then blocks with rows that start 100 apart do.
+fn blocks_after_scans(scans: [Int], blocks: [Int], width: Size, rows: Size) -> List<Int> {
+  interleave(scans.map(start => run(start, 1, 10)))
+    + interleave(blocks.map(start => repeat(run(start, 1, width), 100, rows)))
+}
+
+fn hits_in_last(count: Size, numbers: [Int]) -> Int {
+  var tracker = tracker_after(numbers[..numbers.size - count])
+  earlier = tracker.stats().hits
+  _ = push_all(edit tracker, numbers.last_items(count))
+  tracker.stats().hits - earlier
+}
+
+test "blocks are found right after short scans have taken the places" {
+  (scan_count, block_count, width, rows) = each(
+    (16, 4, 4, 6250),
+    (10, 3, 3, 10_000),
+    (16, 1, 5, 10_000),
+    (16, 2, 5, 10_000),
+    (16, 3, 5, 10_000),
+    (13, 4, 5, 2000),
+    (16, 5, 6, 2000),
+  )
+  scans = run(1, 1, scan_count).map(k => 10.pow(6) * k.pow(3))
+  blocks = run(1, 1, block_count).map(k => 10.pow(12) * k.pow(3))
+  numbers = blocks_after_scans(scans, blocks, width, rows)
+
+  report = untangle(numbers)
+  expect report.stats.strays <= 4000 and report.sweeps.size <= 50
+  expect report.sweeps[..scan_count].map(sweep => sweep.expand())
+    == scans.map(start => run(start, 1, 10))
+  expect hits_in_last(10_000, numbers) == 10_000
 }
 
 test "what came long ago makes no difference to what's found now" (seed: u64) {
