@@ -47,6 +47,32 @@ test "blocks are found right after short scans have taken the places" {
   expect hits_in_last(10_000, numbers) == 10_000
 }
 
+test "up to five blocks are predicted in the end, after 9 to 16 scans" {
+  set_time_limit(120s)
+  (scan_count, block_count, width) = (each(9..=16), each(1..=5), each(3..=8))
+  var rng = random.new(u64(100 * scan_count + 10 * block_count + width))
+  scans = List.filled_by(scan_count, _ => rng.below(1 << 40))
+  blocks = List.filled_by(block_count, _ => rng.below(1 << 40))
+  numbers = blocks_after_scans(scans, blocks, width, 40_000 / block_count / width)
+  expect hits_in_last(10_000, numbers) >= 9000
+}
+
+// Its rows may run either way or stand still, repeat one place, or be a matrix's columns.
+fn any_rows(edit rng: random.Rng, width: Size, size: Size) -> List<Int> {
+  (stride, offset) = [(1, 100), (-2, 77), (0, 64), (8, 0), (10_000, 1)][rng.below(5)]
+  repeat(run(rng.below(1 << 60), stride, width), offset, size / width + 1)[..size]
+}
+
+test "sweeps that have just ended don't keep blocks from being predicted" (seed: u64) {
+  var rng = random.new(seed)
+  (past_size, past_width) = (5 + rng.below(30), 3 + rng.below(40))
+  past = List.filled_by(1 + rng.below(24), _ => any_rows(edit rng, past_width, past_size))
+
+  (count, width) = (1 + rng.below(5), 3 + rng.below(8))
+  present = interleave(List.filled_by(count, _ => any_rows(edit rng, width, 8000 / count)))
+  expect hits_in_last(1000, interleave(past) + present) == 1000
+}
+
 test "what came long ago makes no difference to what's found now" (seed: u64) {
   var rng = random.new(seed)
   options = any_options(edit rng)
