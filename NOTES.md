@@ -4,6 +4,10 @@
 - Should a description's count have commas? The ticket on orderly streams says that "30000 numbers
   from 0 by 1000000, …" stays as it is, but the package printed "30,000 numbers" before it too. The
   commas stay.
+- May a sweep that's predicting lose its place, to make rule 12 hold with the very fewest places?
+  If `max_candidates` is just the 2d - 1 that each block needs, or one more, a block that begins
+  while an ended sweep still predicts can stay partly or wholly unpredicted. Its rows then keep each
+  other out. For now such a sweep keeps its place, and README.md advises two places to spare.
 
 ## Rules that must always hold
 1. Every number that I pass in is counted once: in one sweep, or as a stray.
@@ -21,6 +25,7 @@
 10. The range never changes which sweep a number is in, or whether it's a stray.
 11. Runs that take turns don't stay strays because their starts are round, while the options have
     room for them.
+12. Sweeps that have ended never keep later ones from being found for good.
 
 ## Other rules
 - A sweep misses each time that `patience` numbers go by without the one that it expects.
@@ -60,10 +65,11 @@
   one step of the trail after it. Such rows can't become a block.
 - If several candidates expect a number, one that predicts gets it, and then the one that had a
   number most recently.
-- A new candidate only replaces one that has missed and isn't predicting. If there's none, its
-  numbers stay strays. The one that has waited longest goes, but those that are too short to be
-  sweeps go first while they hold more than half of the places. A skip is a miss here too, so a
-  sweep that a skip has stopped may lose its place to the very next number.
+- A new candidate only replaces one that has missed and isn't predicting. The one that has waited
+  longest goes, but those that are too short to be sweeps go first while they hold more than half of
+  the places. A skip is a miss here too, so a sweep that a skip has stopped may lose its place to
+  the very next number.
+- If no candidate can be replaced, the three numbers stay strays for good, and start nothing later.
 - A sweep is abandoned once it has waited 3 times as long as it lasted, plus 3 times `row_pause`.
   Short candidates then no longer go before it.
 - If no candidate expects a number, a sweep may skip to it, before it's tried against the strays.

@@ -56,7 +56,7 @@ demo/main.stet is a longer example.
 ## How it decides
 - A number goes to a candidate that expects it, or else to a sweep that may skip to it. Otherwise,
   if it's evenly spaced with two recent strays, the three start a candidate. Otherwise it's a stray.
-  A stride may be negative or 0.
+  A stride may be negative or 0. Three that find no place stay strays, and start nothing later.
 - Runs that take turns from round starts can line up with each other, as 4, 1008 and 2012 do after
   0, 1000 and 2000. So a number that's evenly spaced with four recent ones that no sweep took is kept
   for that run, unless its other line looks like a block's next row or a scan with holes. Such runs
@@ -72,6 +72,8 @@ demo/main.stet is a longer example.
   third. Counting a plain run as 1 deep, a block that's d deep needs 2d - 1 places, beside those
   that other sweeps hold. So the default reaches 8 deep. A deeper one comes out as several sweeps:
   one that's 12 deep, with three of everything, as 81 that are 8 deep. With 23 places it's one.
+- A block that follows other sweeps may lose numbers until those give up their places. If you lower
+  `max_candidates`, leave two places to spare, or its rows can go on keeping each other out.
 - A new block is confirmed by the numbers of its third row, apart from any that came before that
   row last stopped, and any that it skipped to.
 - The hit rate is the share of predicted next values that came before their sweep stopped,
@@ -211,7 +213,7 @@ The proofs stop at these limits:
   stream. Trackers with and without one are compared after every number.
 - That `predictions` stops looking soon after every sweep has left the range.
 - That an outcome's `skipped` is the size of the gap that its sweep records.
-- Which candidate loses its place, and that sweeps which ended long ago don't keep new ones out.
+- Which candidate loses its place, and that sweeps which have ended don't keep new ones out.
 - The order of predictions that are equally far ahead, and that a range keeps it.
 - That each share is the right fraction, and the hits and wasted predictions in `untangle`'s report.
 - The text of a description, that patterns and options read back as stored, and `==` on sweeps.

@@ -275,20 +275,22 @@ pub fn Tracker.push(edit self, number: Int) -> Outcome {
     return @settle(index, Outcome { skipped }, ids_before)
   }
 
-  if @choose_line(number) is some(line) {
-    @memory.add(Trace { number, stride: line.stride(@strays, number) }, @options)
-    finished = @make_room()
-    if @candidates.size < @options.max_candidates {
-      absorbed: List<Size> = [@strays[line.second].position]
-      @start(line, number)
-      return @settle(@candidates.size - 1, Outcome { absorbed, finished }, ids_before)
-    }
-  } else {
+  line = @choose_line(number) else {
     @memory.add(Trace { number, stride: none }, @options)
+    @add_stray(number)
+    return Outcome {}
   }
 
-  @add_stray(number)
-  Outcome {}
+  @memory.add(Trace { number, stride: line.stride(@strays, number) }, @options)
+  finished = @make_room()
+  if @candidates.size == @options.max_candidates {
+    @drop_line(line, number)
+    return Outcome {}
+  }
+
+  absorbed: List<Size> = [@strays[line.second].position]
+  @start(line, number)
+  @settle(@candidates.size - 1, Outcome { absorbed, finished }, ids_before)
 }
 
 // Returns the values that are worth preparing for: the next `ahead` of each sweep that predicts,
@@ -633,6 +635,22 @@ fn Tracker.start(edit self, line: Line, number: Int) {
   @stream = proof_only(@stream + [number])
   if started.lists_next(@now, @options) { @prediction_count += 1 }
   @candidates.push(started)
+}
+
+// Lets go of three numbers that line up but have no place. If they were held, a block's rows would
+// pile up, and lines across them would break each new row, even once there's room.
+fn Tracker.drop_line(edit self, line: Line, number: Int) {
+  proved require @now < Size.largest() and line.leads_to(@strays, number)
+  claim @has_taken(old self, number, false) and gives_id(old @ids, @ids, old @now, [])
+  claim @prediction_count == old @prediction_count and not @has_new_prediction()
+
+  second = @strays.remove(line.second)
+  first = @strays.remove(line.first)
+  @dropped = proof_only(@dropped + [first, second, Entry { position: @now, number }])
+  @dropped_count += 3
+  @ids = proof_only(@ids + [@now])
+  @now += 1
+  @stream = proof_only(@stream + [number])
 }
 
 fn Tracker.add_stray(edit self, number: Int) {

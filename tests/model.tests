@@ -199,6 +199,7 @@ fn Model.keeps_line(self, line: [Int], last: Int) -> Bool {
   }))
 }
 
+// Returns whether the number lined up with two strays, whether or not they got a place.
 fn Model.start(edit self, third: Seen) -> Bool {
   var pairs = List<(Seen, Seen)>()
   for index, second in @strays {
@@ -223,8 +224,8 @@ fn Model.start(edit self, third: Seen) -> Bool {
   }
 
   @remember(on_line(third.number, i128(second.number) - first.number))
-  if @groups.size == @options.max_candidates and not @make_room() { return false }
   @strays.retain(stray => stray != first and stray != second)
+  if @groups.size == @options.max_candidates and not @make_room() { return true }
   @groups.push(Group {
     members: [first, second, third],
     values: [first.number, second.number, third.number],

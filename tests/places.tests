@@ -19,8 +19,8 @@ fn blocks_after_scans(scans: [Int], blocks: [Int], width: Size, rows: Size) -> L
     + interleave(blocks.map(start => repeat(run(start, 1, width), 100, rows)))
 }
 
-fn hits_in_last(count: Size, numbers: [Int]) -> Int {
-  var tracker = tracker_after(numbers[..numbers.size - count])
+fn hits_in_last(count: Size, numbers: [Int], options: Options = Options {}) -> Int {
+  var tracker = tracker_after(numbers[..numbers.size - count], options)
   earlier = tracker.stats().hits
   _ = push_all(edit tracker, numbers.last_items(count))
   tracker.stats().hits - earlier
@@ -55,6 +55,13 @@ test "up to five blocks are predicted in the end, after 9 to 16 scans" {
   blocks = List.filled_by(block_count, _ => rng.below(1 << 40))
   numbers = blocks_after_scans(scans, blocks, width, 40_000 / block_count / width)
   expect hits_in_last(10_000, numbers) >= 9000
+}
+
+test "with few places, two to spare are enough for blocks that follow scans" {
+  (scan_count, block_count, width) = (each(1..=8), each(1, 2), each(3..=10))
+  scans = noise(scan_count).map(start => -start)
+  numbers = blocks_after_scans(scans, noise(block_count).map(start => 1000 * start), width, 1500)
+  expect hits_in_last(1000, numbers, Options { max_candidates: 3 * block_count + 2 }) == 1000
 }
 
 // Its rows may run either way or stand still, repeat one place, or be a matrix's columns.

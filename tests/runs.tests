@@ -55,6 +55,13 @@ test "a sweep that hasn't missed keeps its place" {
     == [Pattern { start: 0, stride: 1, size: 30 }]
 }
 
+test "numbers that line up but find no place aren't held for later" {
+  var tracker = Tracker(Options { max_candidates: 1, patience: 4, max_misses: 1 })
+  _ = push_all(edit tracker, run(0, 1, 5) + [500, 510, 520] + noise(4))
+  expect tracker.push(530) == Outcome {} and tracker.push(540) == Outcome {}
+  expect tracker.push(550).candidate == 12
+}
+
 test "a sweep resumes after a long pause" {
   expect patterns_in(run(0, 1, 10) + noise(500) + run(10, 1, 10))
     == [Pattern { start: 0, stride: 1, size: 20 }]
