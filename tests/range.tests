@@ -103,6 +103,25 @@ test "looking any distance ahead is quick once every sweep has left the range fo
   expect tracker_after(repeat(run(-100, 300, 3), 0, 3), file).predictions(far).is_empty()
 }
 
+test "all that's left of a file that's read over and over comes at once" {
+  numbers = repeat(run(0, 1, 100), 0, 3) + run(0, 1, 40)
+  expect tracker_after(numbers, file).predictions(Size.largest()) == run(40, 1, 60) + run(0, 1, 40)
+}
+
+test "a value that repeats doesn't keep other sweeps looking ahead" {
+  numbers = interleave([run(7, 0, 7), run(90, 1, 7)])
+  expect tracker_after(numbers, file).predictions(Size.largest()) == [7, 97, 98, 99]
+}
+
+test "a value that repeats is listed at once with no range" {
+  expect tracker_after(run(7, 0, 5)).predictions(Size.largest()) == [7]
+}
+
+test "an empty range answers at once" {
+  empty = Options { min_prediction: 0, max_prediction: -1 }
+  expect tracker_after(run(1 << 40, -1, 7), empty).predictions(Size.largest()).is_empty()
+}
+
 test "a block is followed for as long as a later row may come back into the range" {
   columns = tracker_after(repeat(run(0, 100, 5), 1, 3), file)
   expect columns.predictions(Size.largest()) == run(3, 1, 97)
