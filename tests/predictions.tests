@@ -1,3 +1,4 @@
+import random
 import strides { Options, Pattern, Tracker }
 import ./helpers { interleave, noise, patterns_in, push_all, repeat, run, tracker_after }
 
@@ -53,6 +54,15 @@ test "looking any distance ahead is quick once no sweep goes on" {
   expect Tracker().predictions(far).is_empty()
   expect tracker_after([1, 2, 3]).predictions(far).is_empty()
   expect tracker_after(run(Int.max_value() - 5, 1, 5)).predictions(far) == [Int.max_value()]
+}
+
+test "sweeps that only repeat cost nothing more while another is looked far into" {
+  (count, ahead) = (500, 2_000_000)
+  var rng = random.new(1)
+  repeats = List.filled_by(count, _ => run(-1 - rng.below(1 << 60), 0, 5))
+  options = Options { max_candidates: count + 1, recent_strays: 20, patience: Int.max_value() }
+  tracker = tracker_after(repeats.chunks(10).map(interleave).flatten() + run(0, 1, 5), options)
+  expect tracker.predictions(ahead).size == count + ahead
 }
 
 test "the hit rate counts a prediction once it has come true or been given up" {
