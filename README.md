@@ -110,9 +110,10 @@ highest, nothing is listed.
 - A value that was left out is never wasted, and is no hit if it comes.
 - The range doesn't filter the stream. A sweep whose next value is outside still counts as one that
   predicts, so it keeps its place and its trust, and may skip.
-- `predictions` stops looking once every sweep has left the range for good, so a huge `ahead` gives
-  all that's left of a file. It still takes time for each value until then, so keep `ahead` small
-  if a sweep may be far from the range and moving toward it, or may repeat values inside it forever.
+- `predictions` stops looking into a sweep once it has left the range for good, or can only repeat
+  its values, and an empty range answers at once. So a huge `ahead` gives all that's left of a file.
+  It still takes time for each value until then, so keep `ahead` small if a sweep may be far from
+  the range and moving toward it.
 - Options that earlier releases stored read back with no bounds. But those releases refuse options
   in this release's bytes, even with no bounds, and ignore the bounds in its JSON.
 
@@ -199,7 +200,7 @@ The proofs stop at these limits:
 - A tracker takes 2^56 numbers in all, which is over 20 years' worth, and `push` then panics. So
   a program that says `must not panic` can't use a tracker. `must only panic explicitly` works.
 - They don't cover running out of memory or time. What `expand` and `predictions` take grows with
-  the sweep's size and with `ahead`, even for a sweep that only repeats the same values.
+  the sweep's size and with `ahead`.
 - Expanding a pattern that you've built or read yourself panics if its numbers don't fit in an Int.
   So does `skipped_values`, if those don't. `at` returns none instead.
 
@@ -211,7 +212,8 @@ The proofs stop at these limits:
   which numbers are remembered, and which are kept for a run.
 - That the range never changes which sweep a number is in, or whether it's a stray, over a whole
   stream. Trackers with and without one are compared after every number.
-- That `predictions` stops looking soon after every sweep has left the range.
+- That `predictions` stops looking into a sweep soon after it has left the range or begun to repeat,
+  and at once if the range is empty.
 - That an outcome's `skipped` is the size of the gap that its sweep records.
 - Which candidate loses its place, and that sweeps which have ended don't keep new ones out.
 - The order of predictions that are equally far ahead, and that a range keeps it.

@@ -46,6 +46,10 @@ internal fn Options.is_in_range(self, value: Int) -> Bool {
   true
 }
 
+internal fn Options.has_empty_range(self) -> Bool {
+  @min_prediction is some(lowest) and @max_prediction is some(highest) and lowest > highest
+}
+
 // Whether a value is outside the range, and stays there however often it's moved by an offset.
 internal fn Options.is_out_of_reach(self, value: Int, offset: Int) -> Bool {
   if offset <= 0 and @min_prediction is some(lowest) and value < lowest { return true }

@@ -5,7 +5,7 @@ import ./gaps { GapSize }
 import ./line { Entry, Line, find_line, find_line_through, in_stream_order }
 import ./options { Options, SkipCount }
 import ./outcome { Outcome, are_first_positions, gives_id }
-import ./reach { a_row_away_is_for_good, is_away_during, is_away_for_good }
+import ./reach { Lookout, is_spent }
 import ./stats { Stats }
 import ./sweep { Sweep, in_starting_order, matching_is_as_told }
 import ./trail { Memory, Trace }
@@ -177,6 +177,12 @@ spec fn Tracker.is_nearest_first(self, numbers: [Int]) -> Bool {
   }
 }
 
+// Whether a lookout is right about one of the sweeps that predict.
+spec fn Tracker.is_watched(self, lookout: Lookout, step: Int) -> Bool {
+  lookout.index < @candidates.size
+    and lookout.is_right(@candidates[lookout.index], step, @now, @options)
+}
+
 // The index of a candidate that may skip to a number, and how many values that passes over.
 data Skip { index: Size, skipped: GapSize }
 
@@ -320,18 +326,25 @@ pub fn Tracker.predictions(self, ahead: Size = 1) -> List<Int> {
     }
   }
 
-  // Not even a skip takes a sweep past a value that doesn't fit in an Int, so it ends there.
-  var numbers = Set<Int>(), ended = List<Size>()
+  if @options.has_empty_range() { return [] }
 
-  // From this step on, every value has been outside the range, and its row isn't moving toward it.
-  var outside_from = 0
+  // Only the sweeps that may still have something new are looked at.
+  var numbers = Set<Int>(), lookouts = List<Lookout>()
+  lookouts.reserve(@candidates.size)
+  for index, each in @candidates {
+    invariant every lookout in lookouts { @is_watched(lookout, 0) and not lookout.is_done }
+    invariant every at in 0..index {
+      not @candidates[at].is_predicting(@now, @options)
+        or any lookout in lookouts { lookout.index == at }
+    }
+
+    if each.is_predicting(@now, @options) { lookouts.push(Lookout { index }) }
+  }
+
   for step in 0..ahead {
-    invariant 0 <= outside_from <= step
-    invariant every at, other in @candidates {
-      if other.is_predicting(@now, @options) {
-        ended.has(at) != other.sweep.pattern.goes_on_for(step)
-          and (ended.has(at) or is_away_during(other.sweep.pattern, outside_from, step, @options))
-      }
+    invariant every lookout in lookouts { @is_watched(lookout, step) and not lookout.is_done }
+    invariant every at, each in @candidates {
+      is_spent(each, step, @now, @options) or any lookout in lookouts { lookout.index == at }
     }
 
     invariant every number: Int {
@@ -340,55 +353,34 @@ pub fn Tracker.predictions(self, ahead: Size = 1) -> List<Int> {
 
     invariant @is_nearest_first(numbers.keys())
 
-    var has_more = false
-    for index, each in @candidates {
-      invariant every at, other in @candidates {
-        if other.is_predicting(@now, @options) {
-          ended.has(at) != other.sweep.pattern.goes_on_for(step + Int(at < index))
-        }
-      }
+    if lookouts.is_empty() { break }
 
-      invariant 0 <= outside_from <= step + 1
-      invariant every at, other in @candidates {
-        if other.is_predicting(@now, @options) and not ended.has(at) {
-          is_away_during(other.sweep.pattern, outside_from, step + Int(at < index), @options)
-            and (has_more or at >= index or is_away_for_good(other.sweep.pattern, step, @options))
-        }
+    spec before = lookouts
+    for turn in 0..lookouts.size {
+      invariant lookouts.size == before.size
+      invariant every at, lookout in lookouts {
+        lookout.index == before[at].index
+          and @is_watched(lookout, step + Int(at < turn))
+          and (at < turn or not lookout.is_done)
       }
 
       invariant every number: Int {
         numbers.has(number)
           == (@options.is_in_range(number)
-            and (@predicts_within(number, step)
-              or any at in 0..index { @candidates[at].predicts_at(number, step, @now, @options) }))
+            and (@predicts_within(number, step) or any at in 0..turn {
+              @candidates[before[at].index].predicts_at(number, step, @now, @options)
+            }))
       }
 
       invariant @is_nearest_first(numbers.keys())
 
-      if not each.is_predicting(@now, @options) or ended.has(index) { continue }
-      value = if step == 0 { each.expected } else { each.sweep.ahead(step) }
-      number = value else {
-        ended.push(index)
-        continue
-      }
-
-      if @options.is_in_range(number) {
+      edit lookout = lookouts[turn]
+      if lookout.look(@candidates[lookout.index], step, @now, @options) is some(number) {
         numbers.add(number)
-        (outside_from, has_more) = (step + 1, true)
-        continue
-      }
-
-      // A sweep has nothing more to list once a whole row of it is out of reach.
-      rows = each.sweep.pattern.outer_rows()
-      if not @options.is_out_of_reach(number, rows.offset) { outside_from = step + 1 }
-      if step + 1 - outside_from < rows.size {
-        has_more = true
-      } else {
-        proof a_row_away_is_for_good(each.sweep.pattern, outside_from, step + 1, @options)
       }
     }
 
-    if not has_more { break }
+    lookouts.retain(lookout => not lookout.is_done)
   }
 
   numbers.keys()
