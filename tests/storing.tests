@@ -49,6 +49,22 @@ test "gaps that are empty or out of order aren't read" {
   expect json.try_decode<Pattern>(text.replace(good, bad)) is none
 }
 
+fn with_gap_after(count: Size) -> Text {
+  `{"start":0,"stride":1,"size":3,"gaps":[{"after":` + "{count}" + `,"skipped":2}]}`
+}
+
+test "a gap that comes after more numbers than the pattern has isn't read" {
+  expect json.try_decode<Pattern>(with_gap_after(each(10, 4))) is none
+}
+
+test "a gap may come before a pattern's last number, or just after it" {
+  inside = json.decode<Pattern>(with_gap_after(2))
+  expect inside.expand() == [0, 1, 4] and inside.skipped_values() == [2, 3]
+
+  at_end = json.decode<Pattern>(with_gap_after(3))
+  expect at_end.expand() == [0, 1, 2] and at_end.skipped_values() == [3, 4]
+}
+
 // These were written by the package before it had gaps.
 const first_json = `{"start":0,"stride":1,"size":12,"nesting":[{"size":4,"offset":100}]}`
 const first_bytes = "84f46121730482fcfa0001a10202c7fcfa1864040c"
