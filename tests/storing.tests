@@ -3,7 +3,8 @@
 import bytes { Bytes }
 import codec
 import json { Json }
-import strides { Options, Pattern, Stats, untangle }
+import random
+import strides { Gap, Options, Pattern, Rows, Stats, untangle }
 import ./helpers { repeat, run, without }
 
 data Trace { name: Text, patterns: List<Pattern> }
@@ -63,6 +64,28 @@ test "a gap may come before a pattern's last number, or just after it" {
 
   at_end = json.decode<Pattern>(with_gap_after(3))
   expect at_end.expand() == [0, 1, 2] and at_end.skipped_values() == [3, 4]
+}
+
+// A pattern's parts, with no rule between them. It's stored just as a pattern is.
+data Loose { start: Int, stride: Int, size: Size, nesting: List<Rows> = [], gaps: List<Gap> = [] }
+Loose is Json, Bytes
+
+test "a pattern is read just when its numbers and skipped values leave no value out" (seed: u64) {
+  var rng = random.new(seed)
+  gaps = List.filled_by(rng.below(4), _ => Gap { after: rng.below(9), skipped: 1 + rng.below(3) })
+  loose = Loose { start: 0, stride: 1, size: rng.below(8), gaps }
+  stored = each(
+    json.try_decode<Pattern>(json.encode(loose)),
+    bytes.try_decode<Pattern>(bytes.encode(loose)),
+  )
+
+  if stored is some(pattern) {
+    values = pattern.expand() + pattern.skipped_values()
+    expect values.sorted() == run(0, 1, values.size)
+  }
+
+  places = gaps.map(gap => gap.after)
+  expect (stored is not none) == (places == run(0, 1, loose.size + 1).filter(at => places.has(at)))
 }
 
 // These were written by the package before it had gaps.
