@@ -144,8 +144,11 @@ Its limits:
   well, but a long scan gets more of these chances each time that a sweep ends. Two million pages
   with a tenth missing came out as 3,603 sweeps, and as 23 with a `max_gaps` of a million and a
   `max_misses` of 8.
-- What earlier releases stored reads back, with no gaps. But they refuse this release's bytes, and
-  ignore the gaps in its JSON, which gives them the wrong numbers.
+- A pattern whose gaps are out of order, or that has one after more numbers than its `size`, is
+  refused when it's read from JSON or bytes, and panics if you build it. The package never made one,
+  so all that it stored reads back, even if `stet check` asks you to give up `Pattern`'s old data.
+- What releases without skipping stored reads back, with no gaps. But they refuse this release's
+  bytes, and ignore the gaps in its JSON, which gives them the wrong numbers.
 
 A number that's expected takes no longer with skipping. Any other is compared with up to `max_skip`
 values of each sweep that predicts, at about 1 to 2 ns each, and more for a block. Among 16 runs, a
@@ -218,7 +221,8 @@ The proofs stop at these limits:
 - Which candidate loses its place, and that sweeps which have ended don't keep new ones out.
 - The order of predictions that are equally far ahead, and that a range keeps it.
 - That each share is the right fraction, and the hits and wasted predictions in `untangle`'s report.
-- The text of a description, that patterns and options read back as stored, and `==` on sweeps.
+- The text of a description, that patterns and options read back as stored, that damaged patterns
+  don't, and `==` on sweeps.
 - That a new program can add the package with no error, and that the example above prints what it
   shows. `stet test --scripts` checks both. That takes seconds, or about a minute the first time on
   a machine, since adding the package proves it. `sh slow/install.sh` always starts with an empty

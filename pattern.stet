@@ -15,8 +15,9 @@ pub data Rows { size: Positive, offset: Int }
 
 // Describes `size` numbers, which begin at `start` and are `stride` apart within a row. `nesting`
 // is empty for a plain run, and otherwise has the innermost rows first. The last row may be short.
-// The values in `gaps` aren't among those numbers.
+// The values in `gaps` aren't among those numbers, and no gap comes after more numbers than it has.
 pub data Pattern { start: Int, stride: Int, size: Size, nesting: List<Rows> = [], gaps: Gaps = [] }
+  where gaps.is_empty() or gaps[gaps.size - 1].after <= size
 
 // A type that's Shown needs this line even inside a caller's record, and a caller can't add it.
 Pattern is Json, Bytes

@@ -103,6 +103,18 @@ test "a description that the first release stored reads back" {
   expect pattern.gaps.is_empty()
 }
 
+// These were written by the package before it refused gaps past a pattern's end.
+const holed_json = `{"start":0,"stride":1,"size":9,"nesting":[],`
+  + `"gaps":[{"after":6,"skipped":2},{"after":8,"skipped":1}]}`
+
+const holed_bytes = "859e22f46121730482fcfaa202a76699cb0602080100016009"
+
+test "a description with gaps that an earlier release stored reads back" {
+  stored =
+    each(json.try_decode<Pattern>(holed_json), bytes.try_decode<Pattern>(from_hex(holed_bytes)))
+  expect stored?.expand() == run(0, 1, 6) + [8, 9, 11]
+}
+
 data Setup { options: Options }
 Setup is Json, Bytes
 
