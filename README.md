@@ -90,7 +90,7 @@ demo/main.stet is a longer example.
 | `confirmations` | 2 | How many expected numbers have to follow the first three. A sweep that has stopped needs this many again. |
 | `patience` | 24 | A sweep misses each time that this many numbers go by without the one it expects. For n sweeps that take turns, use at least n. |
 | `max_misses` | 3 | It stops predicting after this many misses in a row. |
-| `row_pause` | 1000 | How many numbers may go by between a block's first rows, when short candidates want their places. The higher it is, the longer a sweep that has really ended can keep those out: for 3 times as long as it lasted, plus 3 times this. |
+| `row_pause` | 1000 | How many numbers may go by between a block's first rows, when short candidates want their places. It only protects rows of at least 3 + `confirmations` numbers, which is 5 by default. A shorter row is a short candidate itself, and can lose its place after a pause of `patience`. The higher it is, the longer a sweep that has really ended can keep short ones out: for 3 times as long as it lasted, plus 3 times this. |
 | `max_skip` | 0 | The most values that a sweep may pass over at once, from 0 to 100. With 0, a hole ends its sweep. |
 | `max_gaps` | 256 | The most gaps that one sweep may have. Each takes 16 bytes. |
 | `min_prediction` | none | The lowest value worth preparing for. It may be any Int, and none sets no bound. |

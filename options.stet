@@ -24,7 +24,8 @@ pub data Options {
   // A sweep stops predicting after this many misses in a row.
   max_misses: Positive = 3,
   // How many numbers may go by between a block's first rows, when short candidates want their
-  // places. The higher it is, the longer a sweep that has really ended can keep those out.
+  // places. It only protects rows of at least 3 + `confirmations` numbers. The higher it is, the
+  // longer a sweep that has really ended can keep those candidates out.
   row_pause: Size = 1000,
   // The most values that a sweep may pass over at once. With 0, a hole ends its sweep.
   max_skip: SkipCount = 0,

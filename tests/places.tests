@@ -112,6 +112,17 @@ test "short candidates go before a sweep until it's abandoned" {
   expect outcome.candidate is not none and (outcome.finished is not none) == is_finished
 }
 
+test "a pause full of noise spares only rows that are long enough to be sweeps" {
+  (width, confirmations, is_found) = each((4, 2, false), (5, 2, true), (4, 1, true), (5, 3, false))
+  var rng = random.new(1)
+  numbers = run(1_000_000, 100, 100)
+    .flat_map(start => run(start, 1, width) + List.filled_by(100, _ => rng.below(1000)))
+  assignments = untangle(numbers, Options { confirmations }).assignments
+  in_sweeps =
+    run(0, 1, numbers.size).count(at => numbers[at] >= 1000 and assignments[at] is not none)
+  expect in_sweeps == if is_found { 100 * width } else { 0 }
+}
+
 test "rows that come in bursts outlast the candidates that start between them" {
   triples = noise(666).flat_map(start => run(-start, 7, 3))
   block = repeat(run(0, 1, 8), 1000, 3)
