@@ -53,23 +53,29 @@ spec fn ends_trail(traces: [Trace], last: Int, number: Int) -> Bool {
 }
 
 // Looks for a trail that a number continues, and returns the last number on it. That has to be in
-// the newest quarter of a full memory, as a run's is if four of its turns fit. The newest wins.
+// the newest quarter of a full memory, as a run's is if four of its turns fit. The smallest step
+// wins, since many runs can leave trails across each other too, and then the newest.
 pub fn Memory.find_trail(self, number: Int, options: Options) -> Int? {
   claim if result is not none { @has_trail_to(number, options) }
 
   traces = @latest(options)
+  var best: Int? = none
   for last in reverse max(0, traces.size - options.recent_strays / 2)..traces.size {
+    invariant if best is not none { @has_trail_to(number, options) }
+
     // If this wraps, there's no such trail, and the exact test below finds none.
     rough_step = number -% traces[last].number
     if not [2, 3, 4].all(back => @marked[bucket(number -% back *% rough_step)]) { continue }
 
     step = i128(number) - traces[last].number
+    if best is some(rival) and (i128(number) - rival).abs() <= step.abs() { continue }
+
     third = find_last(traces[..last], number - 2 * step) else continue
     second = find_last(traces[..third], number - 3 * step) else continue
-    if find_last(traces[..second], number - 4 * step) is not none { return traces[last].number }
+    if find_last(traces[..second], number - 4 * step) is not none { best = traces[last].number }
   }
 
-  none
+  best
 }
 
 fn find_last(traces: [Trace], wanted: i128) -> Int? {

@@ -170,6 +170,7 @@ fn Model.remember(edit self, remembered: Remembered) {
 
 // Returns the last of four remembered numbers that are evenly spaced with this one.
 fn Model.trail_before(self, number: Int) -> Int? {
+  var ends = List<Int>()
   for age in 1..=min(@remembered.size, @options.recent_strays / 2) {
     last = @remembered[@remembered.size - age].number
     var found = 0
@@ -177,10 +178,10 @@ fn Model.trail_before(self, number: Int) -> Int? {
       if found < 3 and each.number == last - (3 - found) * (i128(number) - last) { found += 1 }
     }
 
-    if found == 3 { return last }
+    if found == 3 { ends.push(last) }
   }
 
-  none
+  ends.min_by(last => (i128(number) - last).abs())
 }
 
 // Whether a line may be a row or a scan, though its third number continues a trail from `last`.

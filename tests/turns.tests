@@ -80,6 +80,11 @@ test "runs whose lines overlap in time, and so make no block, are found in few p
   expect report.stats.strays <= 10 * count
 }
 
+test "runs are found though their numbers also leave long trails across them" {
+  starts = [4_000_000, 1_000_008, 5_000_000, 3_000_000, 7_000_008, 6_000_008, 2_000_008, 8]
+  expect untangle(interleave(starts.map(start => run(start, 8, 300)))).stats.strays <= 100
+}
+
 test "five runs are found, though their first turns are sweeps too" {
   sweeps = untangle(arrays([1, 2, 3, 4, 5], 10_000)).sweeps
   (long, short) = (
