@@ -71,6 +71,7 @@
   the places. A skip is a miss here too, so a sweep that a skip has stopped may lose its place to
   the very next number.
 - If no candidate can be replaced, the three numbers stay strays for good, and start nothing later.
+  Nor do the strays that came before the first of them.
 - A sweep is abandoned once it has waited 3 times as long as it lasted, plus 3 times `row_pause`.
   Short candidates then no longer go before it.
 - If no candidate expects a number, a sweep may skip to it, before it's tried against the strays.

@@ -629,17 +629,19 @@ fn Tracker.start(edit self, line: Line, number: Int) {
   @candidates.push(started)
 }
 
-// Lets go of three numbers that line up but have no place. If they were held, a block's rows would
-// pile up, and lines across them would break each new row, even once there's room.
+// Lets go of three numbers that line up but have no place, and of the strays before them. If those
+// were held, a block's rows would pile up, and lines across them would break each new row, even
+// once there's room.
 fn Tracker.drop_line(edit self, line: Line, number: Int) {
   proved require @now < Size.largest() and line.leads_to(@strays, number)
   claim @has_taken(old self, number, false) and gives_id(old @ids, @ids, old @now, [])
   claim @prediction_count == old @prediction_count and not @has_new_prediction()
 
   second = @strays.remove(line.second)
-  first = @strays.remove(line.first)
-  @dropped = proof_only(@dropped + [first, second, Entry { position: @now, number }])
-  @dropped_count += 3
+  @dropped =
+    proof_only(@dropped + @strays[..line.first + 1] + [second, Entry { position: @now, number }])
+  @strays.remove_range(0, line.first + 1)
+  @dropped_count += line.first + 3
   @ids = proof_only(@ids + [@now])
   @now += 1
   @stream = proof_only(@stream + [number])

@@ -226,7 +226,11 @@ fn Model.start(edit self, third: Seen) -> Bool {
 
   @remember(on_line(third.number, i128(second.number) - first.number))
   @strays.retain(stray => stray != first and stray != second)
-  if @groups.size == @options.max_candidates and not @make_room() { return true }
+  if @groups.size == @options.max_candidates and not @make_room() {
+    @strays.retain(stray => stray.position > first.position)
+    return true
+  }
+
   @groups.push(Group {
     members: [first, second, third],
     values: [first.number, second.number, third.number],

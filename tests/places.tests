@@ -64,6 +64,12 @@ test "with few places, two to spare are enough for blocks that follow scans" {
   expect hits_in_last(1000, numbers, Options { max_candidates: 3 * block_count + 2 }) == 1000
 }
 
+test "rows that repeat one value are found after scans, and not their columns" {
+  scans = noise(12).map(start => run(-start, 1, 5))
+  blocks = noise(4).map(start => repeat(run(1000 * start, 0, 5), 64, 400))
+  expect hits_in_last(1000, interleave(scans) + interleave(blocks)) == 1000
+}
+
 // Its rows may run either way or stand still, repeat one place, or be a matrix's columns.
 fn any_rows(edit rng: random.Rng, width: Size, size: Size) -> List<Int> {
   (stride, offset) = [(1, 100), (-2, 77), (0, 64), (8, 0), (10_000, 1)][rng.below(5)]
