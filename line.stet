@@ -1,7 +1,6 @@
 // Finds evenly spaced numbers among the strays, which is how a progression starts.
 
 const bucket_bits = 12
-pub const bucket_count = 1 << bucket_bits
 
 // A number of the stream, and how many numbers came before it.
 pub data Entry { position: Size, number: Int }
@@ -45,7 +44,7 @@ pub fn find_line(strays: [Entry], number: Int) -> Line? {
 
   // Most random numbers line up with nothing. Marking the strays in a table rules out most of the
   // second ones at one look each, where trying every pair would take ten times as long.
-  var marked = [false; bucket_count]
+  var marked = [false; 1 << bucket_bits]
   for index, stray in strays {
     invariant every done in 0..index { marked[bucket(strays[done].number)] }
 
@@ -83,7 +82,7 @@ pub fn find_line_through(strays: [Entry], middle: Int, number: Int) -> Line? {
   Line { first, second }
 }
 
-// A multiplicative hash, which spreads out aligned numbers such as file offsets.
-pub fn bucket(number: Int) -> Int {
-  Int((u64.wrap(number) *% 0x9e37_79b9_7f4a_7c15) >> (64 - bucket_bits))
-}
+fn bucket(number: Int) -> Int { Int(scatter(number) >> (64 - bucket_bits)) }
+
+// A multiplicative hash, whose high bits spread out aligned numbers such as file offsets.
+pub fn scatter(number: Int) -> u64 { u64.wrap(number) *% 0x9e37_79b9_7f4a_7c15 }

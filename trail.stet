@@ -3,7 +3,7 @@
 // If runs take turns from evenly spaced starts, each turn can line up and start a candidate that
 // comes to nothing. No run then has two strays left to start from, but each leaves a trail here.
 
-import ./line { bucket, bucket_count }
+import ./line { scatter }
 import ./options { Options }
 
 // A number, and the stride of the line that it was the third or a later number of, if any.
@@ -12,8 +12,21 @@ pub data Trace { number: Int, stride: Int? }
 pub type Memory {
   // The oldest is first. Those that no longer count are removed many at a time, which is quicker.
   pub readonly traces: List<Trace> = [],
-  // As in `find_line`, this table of their numbers rules out most trails at a look.
-  marked: [Bool; bucket_count] = [false; bucket_count],
+  // As in `find_line`, a table of their numbers rules out most trails at a look.
+  marks: Marks = Marks {},
+}
+
+// One bit for each of 2^15 hashes.
+data Marks { words: [u64; 512] = [0; 512] }
+
+fn Marks.add(edit self, number: Int) {
+  hash = Int(scatter(number) >> 49)
+  @words[hash / 64] |= u64(1) << (hash % 64)
+}
+
+fn Marks.may_have(self, number: Int) -> Bool {
+  hash = Int(scatter(number) >> 49)
+  ((@words[hash / 64] >> (hash % 64)) & 1) == 1
 }
 
 pub fn Memory.new() -> Memory { Memory {} }
@@ -29,12 +42,12 @@ pub fn Memory.add(edit self, trace: Trace, options: Options) {
 
   if @traces.size / 4 >= options.recent_strays {
     @traces.remove_range(0, 2 * options.recent_strays)
-    @marked.fill(false)
-    for kept in @traces { @marked[bucket(kept.number)] = true }
+    @marks = Marks {}
+    for kept in @traces { @marks.add(kept.number) }
   }
 
   @traces.push(trace)
-  @marked[bucket(trace.number)] = true
+  @marks.add(trace.number)
 }
 
 // Whether a number is evenly spaced with four that are remembered, in the order that they came.
@@ -65,7 +78,7 @@ pub fn Memory.find_trail(self, number: Int, options: Options) -> Int? {
 
     // If this wraps, there's no such trail, and the exact test below finds none.
     rough_step = number -% traces[last].number
-    if not [2, 3, 4].all(back => @marked[bucket(number -% back *% rough_step)]) { continue }
+    if not [2, 3, 4].all(back => @marks.may_have(number -% back *% rough_step)) { continue }
 
     step = i128(number) - traces[last].number
     if best is some(rival) and (i128(number) - rival).abs() <= step.abs() { continue }
