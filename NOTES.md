@@ -55,9 +55,9 @@
 - If a number lines up with several pairs of strays, the newest second one wins, and then the newest
   first one.
 - A tracker remembers the last 2 × `recent_strays` numbers that no sweep took, until `finish`. A
-  number continues a *trail* if it's evenly spaced with four of them, in order, and the last of the
-  four is among the newest `recent_strays` / 2. Of several trails, the one with the smallest step
-  counts, and then the one that ends newest.
+  number continues a *trail* if it's evenly spaced with four of them, in order, and each of the five
+  is at most `recent_strays` / 2 remembered numbers after the one before. Of several trails, the one
+  with the smallest step counts, and then the one that ends newest.
 - A number that continues a trail starts a candidate only by the trail's step, and is a stray until
   two such strays are held. But it starts its line as usual if the trail's step is a positive
   multiple of the line's, as in a scan with holes, or if the trail's last number was in a line of

@@ -65,35 +65,47 @@ spec fn ends_trail(traces: [Trace], last: Int, number: Int) -> Bool {
   }
 }
 
-// Looks for a trail that a number continues, and returns the last number on it. That has to be in
-// the newest quarter of a full memory, as a run's is if four of its turns fit. The smallest step
-// wins, since many runs can leave trails across each other too, and then the newest.
+// Looks for a trail that a number continues, and returns the last number on it. Each has to follow
+// the one before within half of `recent_strays`, as a run's do if the strays can hold two turns.
+// The smallest step wins, since many runs can leave trails across each other too, and then the
+// newest.
 pub fn Memory.find_trail(self, number: Int, options: Options) -> Int? {
   claim if result is not none { @has_trail_to(number, options) }
 
   traces = @latest(options)
+  reach = options.recent_strays / 2
   var best: Int? = none
-  for last in reverse max(0, traces.size - options.recent_strays / 2)..traces.size {
+  for last in reverse max(0, traces.size - reach)..traces.size {
     invariant if best is not none { @has_trail_to(number, options) }
 
-    // If this wraps, there's no such trail, and the exact test below finds none.
+    // If this wraps, there's no such trail, and the exact test below finds none. Counting the marks
+    // saves two branches that dense noise would make hard to guess.
     rough_step = number -% traces[last].number
-    if not [2, 3, 4].all(back => @marks.may_have(number -% back *% rough_step)) { continue }
+    if [2, 3, 4].count(back => @marks.may_have(number -% back *% rough_step)) < 3 { continue }
 
     step = i128(number) - traces[last].number
     if best is some(rival) and (i128(number) - rival).abs() <= step.abs() { continue }
 
-    third = find_last(traces[..last], number - 2 * step) else continue
-    second = find_last(traces[..third], number - 3 * step) else continue
-    if find_last(traces[..second], number - 4 * step) is not none { best = traces[last].number }
+    third = find_before(traces, last, number - 2 * step, reach) else continue
+    second = find_before(traces, third, number - 3 * step, reach) else continue
+    if find_before(traces, second, number - 4 * step, reach) is not none {
+      best = traces[last].number
+    }
   }
 
   best
 }
 
-fn find_last(traces: [Trace], wanted: i128) -> Int? {
+fn find_before(traces: [Trace], end: Size, wanted: i128, reach: Int) -> Size? {
+  require end <= traces.size and reach >= 0
+  claim if result is some(index) { index < end and traces[index].number == wanted }
+
   number = try Int.of(wanted)
-  traces.find_last_where(trace => trace.number == number)
+  for index in reverse max(0, end - reach)..end {
+    if traces[index].number == number { return index }
+  }
+
+  none
 }
 
 // Whether a number is on a line with this stride, at most two steps before a remembered one.

@@ -170,15 +170,18 @@ fn Model.remember(edit self, remembered: Remembered) {
 
 // Returns the last of four remembered numbers that are evenly spaced with this one.
 fn Model.trail_before(self, number: Int) -> Int? {
+  numbers = @remembered.map(each => each.number).reversed()
+  reach = @options.recent_strays / 2
   var ends = List<Int>()
-  for age in 1..=min(@remembered.size, @options.recent_strays / 2) {
-    last = @remembered[@remembered.size - age].number
-    var found = 0
-    for each in @remembered[..@remembered.size - age] {
-      if found < 3 and each.number == last - (3 - found) * (i128(number) - last) { found += 1 }
+  for age, last in numbers.first_items(reach) {
+    var found = 1, passed = 0
+    for earlier in numbers[age + 1..] {
+      if found == 4 or passed == reach { break }
+      is_next = earlier == last - found * (i128(number) - last)
+      (found, passed) = if is_next { (found + 1, 0) } else { (found, passed + 1) }
     }
 
-    if found == 3 { ends.push(last) }
+    if found == 4 { ends.push(last) }
   }
 
   ends.min_by(last => (i128(number) - last).abs())

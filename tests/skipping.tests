@@ -35,9 +35,9 @@ test "by default, a hole ends its sweep" {
 
 test "the stretches between a scan's holes are found, though the numbers left over line up" {
   var rng = random.new(1)
-  numbers = run(0, 1, 10_000).filter(_ => rng.below(10) > 0)
+  numbers = run(0, 1, 100_000).filter(_ => rng.below(10) > 0)
   stats = untangle(numbers).stats
-  expect stats.strays < 1000 and stats.hits > 5000
+  expect stats.strays < 10_000 and stats.hits > 50_000
 }
 
 test "a sweep skips no more than max_skip values" {
