@@ -59,11 +59,12 @@
   is at most `recent_strays` / 2 remembered numbers after the one before. Of several trails, the one
   with the smallest step counts, and then the one that ends newest.
 - A number that continues a trail starts a candidate only by the trail's step, and is a stray until
-  two such strays are held. But it starts its line as usual if the trail's step is a positive
-  multiple of the line's, as in a scan with holes, or if the trail's last number was in a line of
-  the same stride, as in a block's column.
-- Neither exception applies while a short candidate of that stride began during another, and starts
-  one step of the trail after it. Such rows can't become a block.
+  two such strays are held. But it starts its line as usual in two cases:
+  - As in a scan with holes: the trail's numbers came at an uneven pace, and the line's stride is
+    in the same direction, under four of the trail's steps, and no whole number of them.
+  - As in a block: the trail's last number was in a line of the same stride. That doesn't count if
+    two plain runs of that stride overlap in time and start one step of the trail apart, and the
+    later is too short to be a sweep, or has had a number since the new line's first.
 - If several candidates expect a number, one that predicts gets it, and then the one that had a
   number most recently.
 - A new candidate only replaces one that has missed and isn't predicting. The one that has waited

@@ -541,25 +541,25 @@ fn Tracker.choose_line(self, number: Int) -> Line? {
   }
 
   line = try find_line(@strays, number)
-  previous = @memory.find_trail(number, @options) else return line
+  trail = @memory.find_trail(number, @options) else return line
+  stride = line.stride(@strays, number)
+  if trail.may_be_chance(stride) { return line }
 
-  // A trail says nothing against a line that it's a part of, as in a scan with holes. Nor does one
-  // that crosses other lines of this stride, as a block's column does, if those can be its rows.
-  (stride, step) = (line.stride(@strays, number), i128(number) - previous)
-  is_along = stride != 0 and step % stride == 0 and step / stride > 0
-  if (is_along or @memory.has_in_line(previous, stride, @options))
-      and not @has_overlapping_rows(stride, step) {
+  // A trail through other lines of this stride is a block's column, if those can be its rows.
+  if @memory.has_in_line(trail.last, stride, @options)
+      and not @has_overlapping_rows(stride, trail.step, since: @strays[line.first].position) {
     return line
   }
 
-  find_line_through(@strays, previous, number)
+  find_line_through(@strays, trail.last, number)
 }
 
-// Whether a short run began before a like one had ended, which starts `offset` before it. Such runs
-// never become a block.
-fn Tracker.has_overlapping_rows(self, stride: Int, offset: i128) -> Bool {
+// Whether a run began before a like one had ended, which starts `offset` before it. Such runs never
+// become a block. A sweep that had ended by a position says nothing about what came after.
+fn Tracker.has_overlapping_rows(self, stride: Int, offset: i128, since: Size) -> Bool {
   @candidates.any(row => {
-    not row.is_sweep(@options) and row.is_run_by(stride) and @candidates.any(above => {
+    is_past = row.is_sweep(@options) and row.sweep.last_position < since
+    not is_past and row.is_run_by(stride) and @candidates.any(above => {
       i128(row.sweep.pattern.start) - above.sweep.pattern.start == offset
         and above.is_run_by(stride)
         and above.id() < row.id() < above.sweep.last_position

@@ -65,16 +65,29 @@ spec fn ends_trail(traces: [Trace], last: Int, number: Int) -> Bool {
   }
 }
 
-// Looks for a trail that a number continues, and returns the last number on it. Each has to follow
-// the one before within half of `recent_strays`, as a run's do if the strays can hold two turns.
-// The smallest step wins, since many runs can leave trails across each other too, and then the
-// newest.
-pub fn Memory.find_trail(self, number: Int, options: Options) -> Int? {
+// Two Ints can be further apart than an Int can say.
+pub type Step = i128 where -(1 << 64) < it < 1 << 64
+
+// The last number on a trail, the step from that to the new one, and whether all five came at a
+// steady pace.
+pub data Trail { last: Int, step: Step, is_steady: Bool }
+
+// Whether it may be chance, among the numbers of a scan with holes that a line is a part of too.
+// Such a line runs over the same values, but a line of just the trail's own numbers doesn't count.
+pub fn Trail.may_be_chance(self, stride: Int) -> Bool {
+  is_alongside = (stride > 0) == (@step > 0) and i128(stride).abs() < 4 * @step.abs()
+  not @is_steady and is_alongside and stride % @step != 0
+}
+
+// Looks for a trail that a number continues. Each of its numbers has to follow the one before
+// within half of `recent_strays`, as a run's do if the strays can hold two turns. The smallest step
+// wins, since many runs can leave trails across each other too, and then the newest.
+pub fn Memory.find_trail(self, number: Int, options: Options) -> Trail? {
   claim if result is not none { @has_trail_to(number, options) }
 
   traces = @latest(options)
   reach = options.recent_strays / 2
-  var best: Int? = none
+  var best: Trail? = none
   for last in reverse max(0, traces.size - reach)..traces.size {
     invariant if best is not none { @has_trail_to(number, options) }
 
@@ -84,13 +97,13 @@ pub fn Memory.find_trail(self, number: Int, options: Options) -> Int? {
     if [2, 3, 4].count(back => @marks.may_have(number -% back *% rough_step)) < 3 { continue }
 
     step = i128(number) - traces[last].number
-    if best is some(rival) and (i128(number) - rival).abs() <= step.abs() { continue }
+    if best is some(rival) and rival.step.abs() <= step.abs() { continue }
 
     third = find_before(traces, last, number - 2 * step, reach) else continue
     second = find_before(traces, third, number - 3 * step, reach) else continue
-    if find_before(traces, second, number - 4 * step, reach) is not none {
-      best = traces[last].number
-    }
+    first = find_before(traces, second, number - 4 * step, reach) else continue
+    is_steady = traces.size - last == last - third == third - second == second - first
+    best = Trail { last: traces[last].number, step, is_steady }
   }
 
   best

@@ -168,36 +168,47 @@ fn Model.remember(edit self, remembered: Remembered) {
   if @remembered.size > 2 * @options.recent_strays { _ = @remembered.remove(0) }
 }
 
-// Returns the last of four remembered numbers that are evenly spaced with this one.
-fn Model.trail_before(self, number: Int) -> Int? {
+// The last of four remembered numbers that are evenly spaced with a new one, and how many others
+// came between each two of the five.
+data Footprints { last: Int, pauses: List<Int> }
+
+fn Model.trail_before(self, number: Int) -> Footprints? {
   numbers = @remembered.map(each => each.number).reversed()
   reach = @options.recent_strays / 2
-  var ends = List<Int>()
+  var trails = List<Footprints>()
   for age, last in numbers.first_items(reach) {
-    var found = 1, passed = 0
+    var pauses: List<Int> = [age], passed = 0
     for earlier in numbers[age + 1..] {
-      if found == 4 or passed == reach { break }
-      is_next = earlier == last - found * (i128(number) - last)
-      (found, passed) = if is_next { (found + 1, 0) } else { (found, passed + 1) }
+      if pauses.size == 4 or passed == reach { break }
+      if earlier == last - pauses.size * (i128(number) - last) {
+        pauses.push(passed)
+        passed = 0
+      } else {
+        passed += 1
+      }
     }
 
-    if found == 4 { ends.push(last) }
+    if pauses.size == 4 { trails.push(Footprints { last, pauses }) }
   }
 
-  ends.min_by(last => (i128(number) - last).abs())
+  trails.min_by(trail => (i128(number) - trail.last).abs())
 }
 
-// Whether a line may be a row or a scan, though its third number continues a trail from `last`.
-fn Model.keeps_line(self, line: [Int], last: Int) -> Bool {
+// Whether a line may be a row or a scan, though its third number continues a trail.
+fn Model.keeps_line(self, line: [Int], began: Int, trail: Footprints) -> Bool {
   stride = i128(line[1]) - line[0]
-  step = i128(line[2]) - last
-  is_in_row = (stride != 0 and step == stride * max(1, step / stride)) or @remembered.any(each => {
-    each.line.has(i128(last)) and each.line[1] - each.line[0] == stride
+  step = i128(line[2]) - trail.last
+  is_between =
+    [0, 1, 2, 3].any(k => k * step < stride < (k + 1) * step or k * step > stride > (k + 1) * step)
+  if is_between and trail.pauses.min() != trail.pauses.max() { return true }
+
+  is_in_row = @remembered.any(each => {
+    each.line.has(i128(trail.last)) and each.line[1] - each.line[0] == stride
   })
 
   runs = @groups.filter(group => group.row_sizes == [1] and group.stride() == stride)
   is_in_row and not runs.any(above => runs.any(below => {
-    not is_sweep(below, @options)
+    (not is_sweep(below, @options) or below.last_position() > began)
       and i128(below.values[0]) - above.values[0] == step
       and above.members[0].position < below.members[0].position < above.last_position()
   }))
@@ -215,10 +226,10 @@ fn Model.start(edit self, third: Seen) -> Bool {
   }
 
   var pair = pairs.last()
-  if pair is some((first, second)) and @trail_before(third.number) is some(last) {
+  if pair is some((first, second)) and @trail_before(third.number) is some(trail) {
     line = [first.number, second.number, third.number]
-    if not @keeps_line(line, last) {
-      pair = pairs.last_where(((_, middle)) => middle.number == last)
+    if not @keeps_line(line, first.position, trail) {
+      pair = pairs.last_where(((_, middle)) => middle.number == trail.last)
     }
   }
 

@@ -81,7 +81,10 @@ test "runs whose lines overlap in time, and so make no block, are found in few p
 }
 
 test "runs are found though their numbers also leave long trails across them" {
-  starts = [4_000_000, 1_000_008, 5_000_000, 3_000_000, 7_000_008, 6_000_008, 2_000_008, 8]
+  starts: List<Int> = each(
+    [4_000_000, 1_000_008, 5_000_000, 3_000_000, 7_000_008, 6_000_008, 2_000_008, 8],
+    [0, 6_000_008, 2_000_024, 3_000_024, 1_000_016, 5_000_016, 4_000_024],
+  )
   expect untangle(interleave(starts.map(start => run(start, 8, 300)))).stats.strays <= 100
 }
 
