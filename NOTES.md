@@ -8,6 +8,8 @@
   If `max_candidates` is just the 2d - 1 that each block needs, or one more, a block that begins
   while an ended sweep still predicts can stay partly or wholly unpredicted. Its rows then keep each
   other out. For now such a sweep keeps its place, and README.md advises two places to spare.
+  Rule 11 has a like edge: with just one place for each run, up to 1 in 250 streams in which many
+  runs share a stride leave some strays, since a block that has every other turn holds a place.
 
 ## Rules that must always hold
 1. Every number that I pass in is counted once: in one sweep, or as a stray.

@@ -61,7 +61,8 @@ demo/main.stet is a longer example.
   0, 1000 and 2000. So a number that's evenly spaced with four recent ones that no sweep took is kept
   for that run, unless its other line looks like a block's next row or a scan with holes. Such runs
   begin about four turns late. Where a turn is long enough to be a sweep, as with five runs by 1 to
-  5, those first turns come out as sweeps of their own.
+  5, those first turns come out as sweeps of their own. Runs with one stride may come out as a
+  block, which needs three places, so leave a few to spare. With none, some may stay strays.
 - A candidate counts as a sweep once it has 3 + `confirmations` numbers. Until then its numbers
   count as strays, and they stay strays if it never does. It predicts once it has been confirmed
   since it last stopped.
@@ -97,9 +98,9 @@ demo/main.stet is a longer example.
 | `max_prediction` | none | The highest value worth preparing for, in the same way. |
 
 With the defaults, a number takes about 10 to 35 ns in a long sweep, and 170 ns if it's
-random. bench/main.stet measures that. Large options cost much more: a random number takes about
-2 µs with 256 `recent_strays` and 100 µs with 1,024, and short runs of equal size take about 17 µs a
-number with 256 `max_candidates`.
+random. bench/main.stet measures that. Noise with only about a hundred distinct values takes twice
+as long. Large options cost much more: a random number takes about 2 µs with 256 `recent_strays` and
+100 µs with 1,024, and short runs of equal size take about 17 µs a number with 256 `max_candidates`.
 
 ## The range
 The range is `min_prediction` to `max_prediction`, with both included. If the lowest is above the

@@ -1,5 +1,5 @@
 // Passes three million numbers through a tracker: a run, a block of blocks, and noise. Then asks
-// one with a range for all that's left of a block with rows of a million.
+// for all that's left of two blocks with rows of a million, and passes in three long arrays.
 
 import random
 import strides { Options, Pattern, Rows, Tracker }
@@ -16,8 +16,23 @@ fn lists_the_rest() -> Bool {
   tracker.predictions(Size.largest()) == [3, 4]
 }
 
+fn lists_a_repeated_row_once() -> Bool {
+  var tracker = Tracker()
+  for position in 0..3 * each_size { _ = tracker.push(position % each_size) }
+  tracker.predictions(Size.largest()) == List.filled_by(each_size, page => page)
+}
+
+fn finds_arrays() -> Bool {
+  var tracker = Tracker()
+  for index in 0..each_size {
+    for array in 1..=3 { _ = tracker.push(array * ((1 << 30) + 4 * index)) }
+  }
+
+  tracker.finish().size == 3 and tracker.stats().strays <= 100
+}
+
 fn main() -> u8 {
-  if not lists_the_rest() { return 1 }
+  if not (lists_the_rest() and lists_a_repeated_row_once() and finds_arrays()) { return 1 }
 
   var tracker = Tracker(), rng = random.new(7)
   for step in 0..each_size {
