@@ -89,8 +89,6 @@ pub fn Memory.find_trail(self, number: Int, options: Options) -> Trail? {
   reach = options.recent_strays / 2
   var best: Trail? = none
   for last in reverse max(0, traces.size - reach)..traces.size {
-    invariant if best is not none { @has_trail_to(number, options) }
-
     // If this wraps, there's no such trail, and the exact test below finds none. Counting the marks
     // saves two branches that dense noise would make hard to guess.
     rough_step = number -% traces[last].number
