@@ -58,10 +58,10 @@ demo/main.stet is a longer example.
   if it's evenly spaced with two recent strays, the three start a candidate. Otherwise it's a stray.
   A stride may be negative or 0. Three that find no place stay strays, and start nothing later.
 - Runs that take turns from round starts can line up with each other, as 4, 1008 and 2012 do after
-  0, 1000 and 2000. So a number that's evenly spaced with four recent ones that no sweep took is kept
-  for that run, unless its other line looks like a block's next row or a scan with holes. Such runs
-  begin about four turns late. Where a turn is long enough to be a sweep, as with five runs by 1 to
-  5, those first turns come out as sweeps of their own. Runs with one stride may come out as a
+  0, 1000 and 2000. So a number that's evenly spaced with four recent ones that no sweep took is
+  kept for that run, unless its other line looks like a block's next row or a scan with holes. Such
+  runs begin about four turns late. Where a turn is long enough to be a sweep, as with five runs by
+  1 to 5, those first turns come out as sweeps of their own. Runs with one stride may come out as a
   block, which needs three places, so leave a few to spare. With none, some may stay strays.
 - A candidate counts as a sweep once it has 3 + `confirmations` numbers. Until then its numbers
   count as strays, and they stay strays if it never does. It predicts once it has been confirmed
