@@ -65,8 +65,9 @@
   - As in a scan with holes: the trail's numbers came at an uneven pace, and the line's stride is
     in the same direction, under four of the trail's steps, and no whole number of them.
   - As in a block: the trail's last number was in a line of the same stride. That doesn't count if
-    two plain runs of that stride overlap in time and start one step of the trail apart, and the
-    later is too short to be a sweep, or has had a number since the new line's first.
+    two plain runs of that stride overlap in time and start one step of the trail apart. The
+    later one's start has to be in a remembered line, and it has to be too short to be a sweep, or
+    have had a number since the new line's first.
 - If several candidates expect a number, one that predicts gets it, and then the one that had a
   number most recently.
 - A new candidate only replaces one that has missed and isn't predicting. The one that has waited

@@ -555,7 +555,8 @@ fn Tracker.choose_line(self, number: Int) -> Line? {
 }
 
 // Whether a run began before a like one had ended, which starts `offset` before it. Such runs never
-// become a block. A sweep that had ended by a position says nothing about what came after.
+// become a block. One whose start has been forgotten says nothing about the stream now, and nor
+// does a sweep that had ended by a position.
 fn Tracker.has_overlapping_rows(self, stride: Int, offset: i128, since: Size) -> Bool {
   @candidates.any(row => {
     is_past = row.is_sweep(@options) and row.sweep.last_position < since
@@ -563,6 +564,7 @@ fn Tracker.has_overlapping_rows(self, stride: Int, offset: i128, since: Size) ->
       i128(row.sweep.pattern.start) - above.sweep.pattern.start == offset
         and above.is_run_by(stride)
         and above.id() < row.id() < above.sweep.last_position
+        and @memory.has_in_line(row.sweep.pattern.start, stride, @options)
     })
   })
 }

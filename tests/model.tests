@@ -202,13 +202,14 @@ fn Model.keeps_line(self, line: [Int], began: Int, trail: Footprints) -> Bool {
     [0, 1, 2, 3].any(k => k * step < stride < (k + 1) * step or k * step > stride > (k + 1) * step)
   if is_between and trail.pauses.min() != trail.pauses.max() { return true }
 
-  is_in_row = @remembered.any(each => {
-    each.line.has(i128(trail.last)) and each.line[1] - each.line[0] == stride
-  })
+  in_rows = @remembered
+    .filter(each => each.line is [a, b, _] and b - a == stride)
+    .flat_map(each => copy each.line)
 
   runs = @groups.filter(group => group.row_sizes == [1] and group.stride() == stride)
-  is_in_row and not runs.any(above => runs.any(below => {
+  in_rows.has(i128(trail.last)) and not runs.any(above => runs.any(below => {
     (not is_sweep(below, @options) or below.last_position() > began)
+      and in_rows.has(i128(below.values[0]))
       and i128(below.values[0]) - above.values[0] == step
       and above.members[0].position < below.members[0].position < above.last_position()
   }))

@@ -86,7 +86,7 @@ test "sweeps that have just ended don't keep blocks from being predicted" (seed:
   expect hits_in_last(1000, interleave(past) + present) == 1000
 }
 
-test "what came long ago makes no difference to what's found now" (seed: u64) {
+fn expect_no_trace_of_past(seed: u64) {
   var rng = random.new(seed)
   options = any_options(edit rng)
 
@@ -99,6 +99,14 @@ test "what came long ago makes no difference to what's found now" (seed: u64) {
   found = used.sweeps.filter(sweep => sweep.last_position >= past.size)
   expect found.map(sweep => sweep.pattern) == fresh.sweeps.map(sweep => sweep.pattern)
   expect used.stats.hits == untangle(past, options).stats.hits + fresh.stats.hits
+}
+
+test "what came long ago makes no difference to what's found now" (seed: u64) {
+  expect_no_trace_of_past(seed)
+}
+
+test "short runs that overlapped long ago make no difference either" {
+  expect_no_trace_of_past(5809406095658511146)
 }
 
 test "narrow blocks that take turns are all strays if there are too few places for them" {
