@@ -1,16 +1,5 @@
 # Notes
 
-## Open questions about the spec
-- Should a description's count have commas? The ticket on orderly streams says that "30000 numbers
-  from 0 by 1000000, …" stays as it is, but the package printed "30,000 numbers" before it too. The
-  commas stay.
-- May a sweep that's predicting lose its place, to make rule 12 hold with the very fewest places?
-  If `max_candidates` is just the 2d - 1 that each block needs, or one more, a block that begins
-  while an ended sweep still predicts can stay partly or wholly unpredicted. Its rows then keep each
-  other out. For now such a sweep keeps its place, and README.md advises two places to spare.
-  Rule 11 has a like edge: with just one place for each run, up to 1 in 250 streams in which many
-  runs share a stride leave some strays, since a block that has every other turn holds a place.
-
 ## Rules that must always hold
 1. Every number that I pass in is counted once: in one sweep, or as a stray.
 2. Expanding a description gives exactly the numbers that were assigned to it, in the order that I
@@ -25,9 +14,10 @@
 9. No value outside the range, `min_prediction` to `max_prediction`, is ever listed as a prediction,
    however far ahead I ask.
 10. The range never changes which sweep a number is in, or whether it's a stray.
-11. Runs that take turns don't stay strays because their starts are round, while the options have
-    room for them.
-12. Sweeps that have ended never keep later ones from being found for good.
+11. Runs that take turns don't stay strays because their starts are round, given options that have
+    room for them and the spare places that README.md advises.
+12. Sweeps that have ended never keep later ones from being found for good, given the spare places
+    that README.md advises.
 
 ## Other rules
 - A sweep misses each time that `patience` numbers go by without the one that it expects.
@@ -88,5 +78,7 @@
   and the stream's counts leave them out.
 - Two equal runs stay two sweeps, and rows of two numbers come out as two interleaved runs.
 - A block's last row may be short.
+- A sweep that predicts never loses its place.
+- A description's count has commas, as in "30,000 numbers".
 - A sweep ends at either end of Int's range, and predicts nothing beyond it.
 - After `finish`, a tracker takes a new stream, whose positions and counts carry on.
