@@ -1,5 +1,8 @@
 import strides { Options, Outcome, Pattern, Rows }
-import ./helpers { interleave, noise, patterns_in, push_all, repeat, run, tracker_after }
+import ./helpers {
+  finish_as_text, hits_and_wasted, interleave, noise, patterns_in, push_all, repeat, run,
+  tracker_after,
+}
 
 test "equal runs at a steady offset are one block" {
   width = each(3, 4, 5, 40)
@@ -125,4 +128,17 @@ test "a block's rows may lie so close that numbers of different rows line up" {
   rows = repeat(run(0, 1, width), width + row_gap, each(3, 4))
   numbers = repeat(rows, rows.size / width * (width + row_gap) + block_gap, 5)
   expect patterns_in(numbers).map(pattern => pattern.expand()) == [numbers]
+}
+
+test "rows of two come out as two runs" {
+  var tracker = tracker_after(repeat([0, 1], 100, 10))
+  expect finish_as_text(edit tracker) == ["10 numbers from 0 by 100", "10 numbers from 1 by 100"]
+  expect tracker.stats().strays == 0 and hits_and_wasted(tracker) == (10, 2)
+}
+
+test "a block that's begun within a row leaves that row as a sweep of its own" {
+  var tracker = tracker_after(repeat(run(0, 1, 8), 100, 5)[3..])
+  expect finish_as_text(edit tracker)
+    == ["5 numbers from 3 by 1", "32 numbers from 100 by 1, in rows of 8 that start 100 apart"]
+  expect tracker.stats().strays == 0 and hits_and_wasted(tracker) == (17, 4)
 }

@@ -49,3 +49,12 @@ pub fn patterns_in(numbers: [Int], options: Options = Options {}) -> List<Patter
 
 // Three cubes are never evenly spaced, so these stay strays.
 pub fn noise(size: Size) -> List<Int> { List.filled_by(size, index => (1009 + index).pow(3)) }
+
+// Ends the stream, and returns the descriptions of the sweeps that were still open.
+pub fn finish_as_text(edit tracker: Tracker) -> List<Text> {
+  tracker.finish().map(sweep => "{sweep}")
+}
+
+pub fn hits_and_wasted(tracker: Tracker) -> (Int, Int) {
+  (tracker.stats().hits, tracker.stats().wasted)
+}

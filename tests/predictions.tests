@@ -1,6 +1,9 @@
 import random
-import strides { Options, Pattern, Tracker }
-import ./helpers { interleave, noise, patterns_in, push_all, repeat, run, tracker_after }
+import strides { Options, Outcome, Pattern, Tracker }
+import ./helpers {
+  finish_as_text, hits_and_wasted, interleave, noise, patterns_in, push_all, repeat, run,
+  tracker_after,
+}
 
 const strict = Options { confirmations: 3, patience: 4, max_misses: 2 }
 
@@ -94,4 +97,16 @@ test "the largest options don't overflow" {
   var tracker = Tracker(options)
   _ = push_all(edit tracker, run(0, 1, 5) + noise(100))
   expect tracker.predictions() == [5]
+}
+
+test "of two sweeps that predict a number, the later has the hit and the other's is wasted" {
+  var tracker = tracker_after(run(0, 1, 5) + run(0, 1, 5), Options { max_prediction: 5 })
+  expect tracker.push(5) == Outcome { candidate: 5, is_hit: true }
+  expect finish_as_text(edit tracker) == ["5 numbers from 0 by 1", "6 numbers from 0 by 1"]
+  expect hits_and_wasted(tracker) == (1, 1)
+}
+
+test "a block that goes round and round lists each of its values once, however far ahead" {
+  tracker = tracker_after(repeat(repeat(run(0, 1, 3), 100, 3), 0, 3) + [0, 1])
+  expect tracker.predictions(Size.largest()) == [2, 100, 101, 102, 200, 201, 202, 0, 1]
 }

@@ -1,15 +1,11 @@
 // Worked cases of what `min_prediction` and `max_prediction` leave out, and what they leave alone.
 
 import strides { Options, Outcome, Tracker }
-import ./helpers { interleave, noise, push_all, repeat, run, tracker_after }
+import ./helpers {
+  finish_as_text, hits_and_wasted, interleave, noise, push_all, repeat, run, tracker_after,
+}
 
 const file = Options { min_prediction: 0, max_prediction: 99 }
-
-fn finish_as_text(edit tracker: Tracker) -> List<Text> { tracker.finish().map(sweep => "{sweep}") }
-
-fn hits_and_wasted(tracker: Tracker) -> (Int, Int) {
-  (tracker.stats().hits, tracker.stats().wasted)
-}
 
 test "nothing is predicted past the end of a file, or wasted there" {
   var tracker = tracker_after(run(0, 1, 97), file)
@@ -150,4 +146,12 @@ test "a sweep whose next value is outside keeps its place, even after a miss" {
 test "a chance candidate doesn't take a sweep's number that's outside the range" {
   var tracker = tracker_after(run(50, 10, 5) + [97, 98, 99], file)
   expect tracker.push(100).candidate == 0
+}
+
+test "a sweep may skip out of the range, and has no hits there" {
+  var tracker = tracker_after(run(90, 1, 8), Options { ..file, max_skip: 4 })
+  expect tracker.push(101) == Outcome { candidate: 0, skipped: 3 }
+  expect tracker.push(102) == Outcome { candidate: 0 }
+  expect finish_as_text(edit tracker) == ["10 numbers from 90 by 1, with 3 values skipped"]
+  expect hits_and_wasted(tracker) == (3, 1)
 }

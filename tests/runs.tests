@@ -1,6 +1,8 @@
 import random
 import strides { Options, Outcome, Pattern, Stats, Tracker }
-import ./helpers { interleave, noise, patterns_in, push_all, run, tracker_after }
+import ./helpers {
+  finish_as_text, hits_and_wasted, interleave, noise, patterns_in, push_all, run, tracker_after,
+}
 
 test "an empty stream has no sweeps and no random share" {
   var tracker = Tracker()
@@ -90,4 +92,23 @@ test "noise with few distinct values leaves almost no strays" {
   var rng = random.new(1)
   stats = tracker_after(List.filled_by(10_000, _ => rng.below(4))).stats()
   expect stats.strays < 100
+}
+
+test "noise uses up recent_strays too" {
+  (between, recent_strays, is_found) =
+    each((31, 64, true), (32, 64, false), (32, 65, false), (32, 66, true))
+  cubes = noise(20 * between)
+  numbers = run(0, 1, 20).flat_map(page => [page] + cubes[page * between..][..between])
+  var tracker = tracker_after(numbers, Options { recent_strays })
+  if is_found {
+    expect finish_as_text(edit tracker) == ["20 numbers from 0 by 1"] and tracker.stats().hits == 15
+  } else {
+    expect tracker.finish().is_empty() and tracker.stats().strays == 660
+  }
+}
+
+test "a scan that reads each page twice is two sweeps" {
+  var tracker = tracker_after(interleave([run(0, 1, 10), run(0, 1, 10)]))
+  expect finish_as_text(edit tracker) == ["10 numbers from 0 by 1", "10 numbers from 0 by 1"]
+  expect tracker.stats().strays == 0 and hits_and_wasted(tracker) == (10, 2)
 }

@@ -2,7 +2,9 @@
 
 import random
 import strides { Options, untangle }
-import ./helpers { interleave, push_all, repeat, run, tracker_after }
+import ./helpers {
+  finish_as_text, hits_and_wasted, interleave, push_all, repeat, run, tracker_after,
+}
 import ./streams { any_turns }
 
 // Runs that start a million apart.
@@ -103,4 +105,12 @@ test "a finished stream leaves no trail for the next" {
   _ = tracker.finish()
   _ = push_all(edit tracker, [16, 1_000_032])
   expect tracker.push(2_000_048).candidate == 12
+}
+
+test "runs whose first turns line up begin four turns late" {
+  var tracker = tracker_after(interleave([run(0, 4, 20), run(1000, 8, 20), run(2000, 12, 20)]))
+  expect tracker.predictions(2) == [80, 1160, 2240, 84, 1168, 2252]
+  expect finish_as_text(edit tracker)
+    == ["16 numbers from 16 by 4", "16 numbers from 1032 by 8", "16 numbers from 2048 by 12"]
+  expect tracker.stats().strays == 12 and hits_and_wasted(tracker) == (33, 3)
 }
