@@ -1,6 +1,6 @@
 // Finds evenly spaced numbers among the strays, which is how a progression starts.
 
-const bucket_bits = 12
+import ./marks { ByteMarks }
 
 // A number of the stream, and how many numbers came before it.
 pub data Entry { position: Size, number: Int }
@@ -44,11 +44,11 @@ pub fn find_line(strays: [Entry], number: Int) -> Line? {
 
   // Most random numbers line up with nothing. Marking the strays in a table rules out most of the
   // second ones at one look each, where trying every pair would take ten times as long.
-  var marked = [false; 1 << bucket_bits]
+  var marks = ByteMarks {}
   for index, stray in strays {
-    invariant every done in 0..index { marked[bucket(strays[done].number)] }
+    invariant every done in 0..index { marks.may_have(strays[done].number) }
 
-    marked[bucket(stray.number)] = true
+    marks.add(stray.number)
   }
 
   for second in reverse 0..strays.size {
@@ -58,7 +58,7 @@ pub fn find_line(strays: [Entry], number: Int) -> Line? {
 
     // If this wraps, no first number exists, and the exact test below finds none.
     wanted = strays[second].number *% 2 -% number
-    if not marked[bucket(wanted)] { continue }
+    if not marks.may_have(wanted) { continue }
 
     for first in reverse 0..second {
       if steady_step(strays[first].number, strays[second].number, number) is not none {
@@ -81,8 +81,3 @@ pub fn find_line_through(strays: [Entry], middle: Int, number: Int) -> Line? {
 
   Line { first, second }
 }
-
-fn bucket(number: Int) -> Int { Int(scatter(number) >> (64 - bucket_bits)) }
-
-// A multiplicative hash, whose high bits spread out aligned numbers such as file offsets.
-pub fn scatter(number: Int) -> u64 { u64.wrap(number) *% 0x9e37_79b9_7f4a_7c15 }

@@ -3,7 +3,7 @@
 // If runs take turns from evenly spaced starts, each turn can line up and start a candidate that
 // comes to nothing. No run then has two strays left to start from, but each leaves a trail here.
 
-import ./line { scatter }
+import ./marks { BitMarks }
 import ./options { Options }
 
 // A number, and the stride of the line that it was the third or a later number of, if any.
@@ -13,20 +13,7 @@ pub type Memory {
   // The oldest is first. Those that no longer count are removed many at a time, which is quicker.
   pub readonly traces: List<Trace> = [],
   // As in `find_line`, a table of their numbers rules out most trails at a look.
-  marks: Marks = Marks {},
-}
-
-// One bit for each of 2^15 hashes.
-data Marks { words: [u64; 512] = [0; 512] }
-
-fn Marks.add(edit self, number: Int) {
-  hash = Int(scatter(number) >> 49)
-  @words[hash / 64] |= u64(1) << (hash % 64)
-}
-
-fn Marks.may_have(self, number: Int) -> Bool {
-  hash = Int(scatter(number) >> 49)
-  ((@words[hash / 64] >> (hash % 64)) & 1) == 1
+  marks: BitMarks = BitMarks {},
 }
 
 pub fn Memory.new() -> Memory { Memory {} }
@@ -42,7 +29,7 @@ pub fn Memory.add(edit self, trace: Trace, options: Options) {
 
   if @traces.size / 4 >= options.recent_strays {
     @traces.remove_range(0, 2 * options.recent_strays)
-    @marks = Marks {}
+    @marks = BitMarks {}
     for kept in @traces { @marks.add(kept.number) }
   }
 
