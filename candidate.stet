@@ -235,6 +235,10 @@ pub fn Candidate.is_run_by(self, stride: Int) -> Bool {
   @sweep.pattern.stride == stride and @sweep.pattern.nesting.is_empty()
 }
 
+pub fn Candidate.began_during(self, other: Candidate) -> Bool {
+  other.sweep.first_position < @sweep.first_position < other.sweep.last_position
+}
+
 // Whether it's too long to be put down to chance. Until then, its numbers count as strays.
 pub fn Candidate.is_sweep(self, options: Options) -> Bool {
   claim result == (@sweep.members.size >= 3 + options.confirmations)

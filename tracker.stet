@@ -2,13 +2,14 @@
 
 import ./candidate { Candidate }
 import ./gaps { GapSize }
-import ./line { Entry, Line, find_line, find_line_through, in_stream_order }
+import ./line { Entry, Line, in_stream_order }
+import ./memory { Memory, Remembered }
 import ./options { Options, SkipCount }
 import ./outcome { Outcome, are_first_positions, gives_id }
 import ./reach { Lookout, is_spent }
 import ./stats { Stats }
 import ./sweep { Sweep, in_starting_order, matching_is_as_told }
-import ./trail { Memory, Trace }
+import ./trail { choose_line, has_trail }
 
 pub type Tracker {
   options: Options,
@@ -64,7 +65,7 @@ pub type Tracker {
   claim @prediction_count <= @now
   // Memory doesn't grow with the stream.
   claim @candidates.size <= @options.max_candidates and @strays.size <= @options.recent_strays
-  claim @memory.traces.size <= 4 * @options.recent_strays
+  claim @memory.items.size <= 4 * @options.recent_strays
   // No sweep has more gaps, or a longer one, than the options allow.
   claim every each in @candidates { each.sweep.is_within(@options) }
   claim every sweep in @finished { sweep.is_within(@options) }
@@ -240,7 +241,7 @@ pub fn Tracker.push(edit self, number: Int) -> Outcome {
   // it may belong to a longer run.
   claim every line: Line {
     if line.leads_to(old @strays, number) and (old self).has_room() {
-      result.candidate is not none or (old @memory).has_trail_to(number, @options)
+      result.candidate is not none or has_trail(old @memory, number, @options)
     }
   }
 
@@ -281,13 +282,13 @@ pub fn Tracker.push(edit self, number: Int) -> Outcome {
     return @settle(index, Outcome { skipped }, ids_before)
   }
 
-  line = @choose_line(number) else {
-    @memory.add(Trace { number, stride: none }, @options)
+  line = choose_line(@strays, number, @memory, @candidates, @options) else {
+    @memory.add(Remembered { number, stride: none }, @options)
     @add_stray(number)
     return Outcome {}
   }
 
-  @memory.add(Trace { number, stride: line.stride(@strays, number) }, @options)
+  @memory.add(Remembered { number, stride: line.stride(@strays, number) }, @options)
   finished = @make_room()
   if @candidates.size == @options.max_candidates {
     @drop_line(line, number)
@@ -530,45 +531,6 @@ fn Tracker.find_skip(self, number: Int) -> Skip? {
   best
 }
 
-// Looks for the two strays that a number should start a candidate with. One that continues a trail
-// is kept for that run, and waits as a stray until the run has two.
-fn Tracker.choose_line(self, number: Int) -> Line? {
-  claim if result is some(line) { line.leads_to(@strays, number) }
-  claim every line: Line {
-    if line.leads_to(@strays, number) {
-      result is not none or @memory.has_trail_to(number, @options)
-    }
-  }
-
-  line = try find_line(@strays, number)
-  trail = @memory.find_trail(number, @options) else return line
-  stride = line.stride(@strays, number)
-  if trail.may_be_chance(stride) { return line }
-
-  // A trail through other lines of this stride is a block's column, if those can be its rows.
-  if @memory.has_in_line(trail.last, stride, @options)
-      and not @has_overlapping_rows(stride, trail.step, since: @strays[line.first].position) {
-    return line
-  }
-
-  find_line_through(@strays, trail.last, number)
-}
-
-// Whether a run began before a like one had ended, which starts `offset` before it. Such runs never
-// become a block. One whose start has been forgotten says nothing about the stream now, and nor
-// does a sweep that had ended by a position.
-fn Tracker.has_overlapping_rows(self, stride: Int, offset: i128, since: Size) -> Bool {
-  @candidates.any(row => {
-    is_past = row.is_sweep(@options) and row.sweep.last_position < since
-    not is_past and row.is_run_by(stride) and @candidates.any(above => {
-      i128(row.sweep.pattern.start) - above.sweep.pattern.start == offset
-        and above.is_run_by(stride)
-        and above.id() < row.id() < above.sweep.last_position
-        and @memory.has_in_line(row.sweep.pattern.start, stride, @options)
-    })
-  })
-}
-
 // Gives a candidate a number that it expects or may skip to, and returns whether that was a hit.
 // It's inline so that an expected number pays nothing for skipping.
 inline fn Tracker.extend(edit self, index: Size, number: Int, skipped: SkipCount) -> Bool {
@@ -595,7 +557,7 @@ inline fn Tracker.extend(edit self, index: Size, number: Int, skipped: SkipCount
   edit chosen = @candidates[index]
   is_hit = skipped == 0 and chosen.lists_next(@now, @options)
   if not chosen.is_sweep(@options) {
-    @memory.add(Trace { number, stride: chosen.sweep.pattern.stride }, @options)
+    @memory.add(Remembered { number, stride: chosen.sweep.pattern.stride }, @options)
   }
 
   entry = Entry { position: @now, number }

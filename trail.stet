@@ -1,114 +1,141 @@
-// Remembers the numbers that no sweep took, to notice a run whose numbers keep going elsewhere.
+// Chooses the line that a number starts a candidate with, so that runs which take turns are found.
 //
 // If runs take turns from evenly spaced starts, each turn can line up and start a candidate that
-// comes to nothing. No run then has two strays left to start from, but each leaves a trail here.
+// comes to nothing. No run then has two strays left to start from. But each leaves a trail: four
+// remembered numbers that are evenly spaced with its next one.
 
-import ./marks { BitMarks }
+import ./candidate { Candidate }
+import ./line { Entry, Line, find_line, find_line_through }
+import ./memory { Memory, Remembered }
 import ./options { Options }
 
-// A number, and the stride of the line that it was the third or a later number of, if any.
-pub data Trace { number: Int, stride: Int? }
+// How many steps there are from a trail's first number to the new one.
+const trail_steps = 4
 
-pub type Memory {
-  // The oldest is first. Those that no longer count are removed many at a time, which is quicker.
-  pub readonly traces: List<Trace> = [],
-  // As in `find_line`, a table of their numbers rules out most trails at a look.
-  marks: BitMarks = BitMarks {},
-}
+// Two Ints can be further apart than an Int can say.
+type Step = i128 where -(1 << 64) < it < 1 << 64
 
-pub fn Memory.new() -> Memory { Memory {} }
+// The last number on a trail, the step from that to the new one, and whether all five came at a
+// steady pace.
+data Trail { last: Int, step: Step, is_steady: Bool }
 
-// The traces that count. They're twice as many as the strays, since a number follows four on a
-// trail and two on a line.
-fn Memory.latest(self, options: Options) -> [Trace] {
-  @traces.last_items(2 * min(options.recent_strays, @traces.size))
-}
-
-pub fn Memory.add(edit self, trace: Trace, options: Options) {
-  claim @traces.size <= max(old @traces.size, 4 * options.recent_strays)
-
-  if @traces.size / 4 >= options.recent_strays {
-    @traces.remove_range(0, 2 * options.recent_strays)
-    @marks = BitMarks {}
-    for kept in @traces { @marks.add(kept.number) }
+// Looks for the two strays that a number should start a candidate with. One that continues a trail
+// is kept for that run, and waits as a stray until the run has two. But scans with holes and blocks
+// leave trails too, and their numbers start their lines as usual.
+pub fn choose_line(
+  strays: [Entry],
+  number: Int,
+  memory: Memory,
+  candidates: [Candidate],
+  options: Options,
+) -> Line? {
+  claim if result is some(line) { line.leads_to(strays, number) }
+  claim every line: Line {
+    if line.leads_to(strays, number) { result is not none or has_trail(memory, number, options) }
   }
 
-  @traces.push(trace)
-  @marks.add(trace.number)
+  line = try find_line(strays, number)
+  trail = find_trail(memory, number, options) else return line
+  stride = line.stride(strays, number)
+  if trail.may_be_chance(stride) { return line }
+
+  // If the trail's last number was in a line like this one, the two may be rows of a block, and the
+  // trail just one of its columns.
+  if memory.has_in_line(trail.last, stride, options) {
+    began = strays[line.first].position
+    if not trail.has_overlapping_rows(stride, began, memory, candidates, options) { return line }
+  }
+
+  find_line_through(strays, trail.last, number)
+}
+
+// Whether it may have come about by chance, in a scan with holes that the new line is a part of.
+// The five numbers then come at an uneven pace, and the line's middle one lies between two of them.
+// With a stride of `trail_steps` steps or more, the line would pass over the whole trail.
+fn Trail.may_be_chance(self, stride: Int) -> Bool {
+  is_within = (stride > 0) == (@step > 0) and i128(stride).abs() < trail_steps * @step.abs()
+  not @is_steady and is_within and stride % @step != 0
+}
+
+// Whether lines of this stride have shown that they aren't the rows of a block, with the trail as
+// its column. Such rows would start one step of the trail apart, and each would end before the next
+// began. So this looks for two candidates that start like that, but overlap in time.
+//
+// The two have to be recent, since candidates are kept for as long as there's room. The later one's
+// start must still be remembered, and it mustn't be a sweep that ended before the new line `began`.
+fn Trail.has_overlapping_rows(
+  self,
+  stride: Int,
+  began: Size,
+  memory: Memory,
+  candidates: [Candidate],
+  options: Options,
+) -> Bool {
+  candidates.any(later => {
+    has_ended = later.is_sweep(options) and later.sweep.last_position < began
+    not has_ended
+      and later.is_run_by(stride)
+      and candidates.any(earlier => {
+        i128(later.sweep.pattern.start) - earlier.sweep.pattern.start == @step
+          and earlier.is_run_by(stride)
+          and later.began_during(earlier)
+      })
+      and memory.has_in_line(later.sweep.pattern.start, stride, options)
+  })
 }
 
 // Whether a number is evenly spaced with four that are remembered, in the order that they came.
-pub spec fn Memory.has_trail_to(self, number: Int, options: Options) -> Bool {
-  any last in 0..@latest(options).size { ends_trail(@latest(options), last, number) }
+pub spec fn has_trail(memory: Memory, number: Int, options: Options) -> Bool {
+  any last in 0..memory.latest(options).size { ends_trail(memory.latest(options), last, number) }
 }
 
-spec fn ends_trail(traces: [Trace], last: Int, number: Int) -> Bool {
-  step = number - traces[last].number
+spec fn ends_trail(items: [Remembered], last: Int, number: Int) -> Bool {
+  step = number - items[last].number
   any third in 0..last {
-    traces[third].number == number - 2 * step and any second in 0..third {
-      traces[second].number == number - 3 * step
-        and any first in 0..second { traces[first].number == number - 4 * step }
+    items[third].number == number - 2 * step and any second in 0..third {
+      items[second].number == number - 3 * step
+        and any first in 0..second { items[first].number == number - 4 * step }
     }
   }
 }
 
-// Two Ints can be further apart than an Int can say.
-pub type Step = i128 where -(1 << 64) < it < 1 << 64
+// Looks for a trail that a number continues. The smallest step wins, since many runs can leave
+// trails across each other too, and then the newest.
+fn find_trail(memory: Memory, number: Int, options: Options) -> Trail? {
+  claim if result is not none { has_trail(memory, number, options) }
 
-// The last number on a trail, the step from that to the new one, and whether all five came at a
-// steady pace.
-pub data Trail { last: Int, step: Step, is_steady: Bool }
-
-// Whether it may be chance, among the numbers of a scan with holes that a line is a part of too.
-// Such a line runs over the same values, but a line of just the trail's own numbers doesn't count.
-pub fn Trail.may_be_chance(self, stride: Int) -> Bool {
-  is_alongside = (stride > 0) == (@step > 0) and i128(stride).abs() < 4 * @step.abs()
-  not @is_steady and is_alongside and stride % @step != 0
-}
-
-// Looks for a trail that a number continues. Each of its numbers has to follow the one before
-// within half of `recent_strays`, as a run's do if the strays can hold two turns. The smallest step
-// wins, since many runs can leave trails across each other too, and then the newest.
-pub fn Memory.find_trail(self, number: Int, options: Options) -> Trail? {
-  claim if result is not none { @has_trail_to(number, options) }
-
-  traces = @latest(options)
-  reach = options.recent_strays / 2
+  // A run has a number in each turn, and is only found if the strays can hold two turns.
+  longest_turn = options.recent_strays / 2
+  items = memory.latest(options)
   var best: Trail? = none
-  for last in reverse max(0, traces.size - reach)..traces.size {
+  for last in reverse max(0, items.size - longest_turn)..items.size {
     // If this wraps, there's no such trail, and the exact test below finds none. Counting the marks
     // saves two branches that dense noise would make hard to guess.
-    rough_step = number -% traces[last].number
-    if [2, 3, 4].count(back => @marks.may_have(number -% back *% rough_step)) < 3 { continue }
+    rough_step = number -% items[last].number
+    if [2, 3, 4].count(back => memory.marks.may_have(number -% back *% rough_step)) < 3 { continue }
 
-    step = i128(number) - traces[last].number
+    step = i128(number) - items[last].number
     if best is some(rival) and rival.step.abs() <= step.abs() { continue }
 
-    third = find_before(traces, last, number - 2 * step, reach) else continue
-    second = find_before(traces, third, number - 3 * step, reach) else continue
-    first = find_before(traces, second, number - 4 * step, reach) else continue
-    is_steady = traces.size - last == last - third == third - second == second - first
-    best = Trail { last: traces[last].number, step, is_steady }
+    third = find_before(items, last, number - 2 * step, longest_turn) else continue
+    second = find_before(items, third, number - 3 * step, longest_turn) else continue
+    first = find_before(items, second, number - 4 * step, longest_turn) else continue
+    is_steady = items.size - last == last - third == third - second == second - first
+    best = Trail { last: items[last].number, step, is_steady }
   }
 
   best
 }
 
-fn find_before(traces: [Trace], end: Size, wanted: i128, reach: Int) -> Size? {
-  require end <= traces.size and reach >= 0
-  claim if result is some(index) { index < end and traces[index].number == wanted }
+// Looks for a number among the `count` that came just before the one at `end`, newest first.
+fn find_before(items: [Remembered], end: Size, wanted: i128, count: Int) -> Size? {
+  require end <= items.size and count >= 0
+  claim if result is some(index) { index < end and items[index].number == wanted }
 
   number = try Int.of(wanted)
-  for index in reverse max(0, end - reach)..end {
-    if traces[index].number == number { return index }
+  for index in reverse max(0, end - count)..end {
+    if items[index].number == number { return index }
   }
 
   none
-}
-
-// Whether a number is on a line with this stride, at most two steps before a remembered one.
-pub fn Memory.has_in_line(self, number: Int, stride: Int, options: Options) -> Bool {
-  @latest(options).any(trace => {
-    trace.stride == stride and [0, 1, 2].any(back => trace.number - back * i128(stride) == number)
-  })
 }
