@@ -1,14 +1,16 @@
 // Assigns each number of a stream to one of a few candidates, or leaves it as a stray.
 
 import ./candidate { Candidate }
-import ./gaps { GapSize }
 import ./line { Entry, Line, in_stream_order }
 import ./memory { Memory, Remembered }
 import ./options { Options, SkipCount }
 import ./outcome { Outcome, are_first_positions, gives_id }
+import ./places { find_replaceable }
 import ./reach { Lookout, is_spent }
+import ./rows { RowMatch, match_rows }
 import ./stats { Stats }
 import ./sweep { Sweep, in_starting_order, matching_is_as_told }
+import ./taker { Skip, find_expecting, find_skip }
 import ./trail { choose_line, has_trail }
 
 pub type Tracker {
@@ -184,21 +186,6 @@ spec fn Tracker.is_watched(self, lookout: Lookout, step: Int) -> Bool {
     and lookout.is_right(@candidates[lookout.index], step, @now, @options)
 }
 
-// The index of a candidate that may skip to a number, and how many values that passes over.
-data Skip { index: Size, skipped: GapSize }
-
-// A block, and the indexes of the candidates that are its rows.
-data Block { sweep: Sweep, first: Size, second: Size, third: Size }
-
-spec fn Block.is_among(self, candidates: [Candidate]) -> Bool {
-  max(@first, max(@second, @third)) < candidates.size
-    and @sweep.is_made_of(
-      candidates[@first].sweep,
-      candidates[@second].sweep,
-      candidates[@third].sweep,
-    )
-}
-
 pub fn Tracker.new(options: Options = Options {}) -> Tracker {
   claim never panics
   claim result.stream.size == 0 and result.finished.size == 0
@@ -272,12 +259,12 @@ pub fn Tracker.push(edit self, number: Int) -> Outcome {
   if @now == Size.largest() { @out_of_positions() }
 
   ids_before = @ids
-  if @find_expecting(number) is some(index) {
+  if find_expecting(@candidates, number, @now, @options) is some(index) {
     is_hit = @extend(index, number, skipped: 0)
     return @settle(index, Outcome { is_hit }, ids_before)
   }
 
-  if @find_skip(number) is some(Skip { index, skipped }) {
+  if find_skip(@candidates, number, @now, @options) is some(Skip { index, skipped }) {
     _ = @extend(index, number, skipped)
     return @settle(index, Outcome { skipped }, ids_before)
   }
@@ -473,64 +460,6 @@ pub fn Tracker.stats(self) -> Stats {
   Stats { numbers: @now, in_sweeps, strays, hits: @hit_count, wasted }
 }
 
-fn Tracker.find_expecting(self, number: Int) -> Size? {
-  claim if result is some(index) {
-    index < @candidates.size and @candidates[index].expected == number
-  }
-
-  claim if @candidates.any(each => each.expected == number) { result is not none }
-
-  // A number that was predicted goes to a sweep that predicted it.
-  claim if @predicts_next(number) {
-    result is some(index) and @candidates[index].is_predicting(@now, @options)
-  }
-
-  var best: Size? = none
-  for index, each in @candidates {
-    if each.expected != number { continue }
-    if best is some(rival)
-        and @candidates[rival].priority(@now, @options) > each.priority(@now, @options) {
-      continue
-    }
-
-    best = index
-  }
-
-  best
-}
-
-// Looks for the shortest skip to a number, and then the sweep that had a number most recently.
-fn Tracker.find_skip(self, number: Int) -> Skip? {
-  claim if result is some(skip) {
-    skip.index < @candidates.size
-      and @candidates[skip.index].may_skip(skip.skipped, number, @now, @options)
-  }
-
-  claim every skipped: Int {
-    if @may_skip(skipped, number) { result is some(skip) and skip.skipped <= skipped }
-  }
-
-  if @options.max_skip == 0 { return none }
-
-  var best: Skip? = none
-  for index, each in @candidates {
-    invariant if best is some(skip) {
-      skip.index < @candidates.size
-        and @candidates[skip.index].may_skip(skip.skipped, number, @now, @options)
-    }
-
-    skipped = each.shortest_skip(number, @now, @options) else continue
-    if best is some(rival)
-        and (rival.skipped, @candidates[rival.index].wait(@now)) < (skipped, each.wait(@now)) {
-      continue
-    }
-
-    best = Skip { index, skipped }
-  }
-
-  best
-}
-
 // Gives a candidate a number that it expects or may skip to, and returns whether that was a hit.
 // It's inline so that an expected number pays nothing for skipping.
 inline fn Tracker.extend(edit self, index: Size, number: Int, skipped: SkipCount) -> Bool {
@@ -646,13 +575,13 @@ inline fn Tracker.settle(
   claim @prediction_count == (old self).earlier_predictions(taker) + Int(@has_new_prediction())
 
   var index = taker
-  while @find_block(index) is some(block) {
+  while match_rows(@candidates, index, @options) is some(rows) {
     decreases @candidates.size
     invariant @earlier_predictions(index) == (old self).earlier_predictions(taker)
     invariant gives_id(ids_before, @ids, @candidates[index].id(), outcome.absorbed)
 
-    outcome.absorbed.extend([@candidates[block.second].id(), @candidates[index].id()])
-    @join_rows(block)
+    outcome.absorbed.extend([@candidates[rows.second].id(), @candidates[index].id()])
+    @join_rows(rows)
     index = @candidates.size - 1
   }
 
@@ -661,11 +590,6 @@ inline fn Tracker.settle(
 }
 
 // If every place is taken, frees one if it can. Returns the sweep that this finished, if any.
-//
-// Of the candidates that may be replaced, it picks the one that has waited longest. Short ones go
-// first while they hold most of the places, or those that noise starts would push out a block's
-// first rows. They don't always go first, and never ahead of an older sweep that's abandoned, since
-// old sweeps would then leave no room for narrow rows.
 fn Tracker.make_room(edit self) -> Sweep? {
   proved require @now < Size.largest()
   claim @has_same_stream(old self) and @has_finished(old self, result)
@@ -677,64 +601,38 @@ fn Tracker.make_room(edit self) -> Sweep? {
   if @candidates.size < @options.max_candidates { return none }
 
   // The number that needs the room has gone by too.
-  now = @now + 1
-  is_crowded = 2 * @candidates.count(each => not each.is_sweep(@options)) > @candidates.size
-  index = try @candidates.find_max_by(each => {
-    goes_first = is_crowded and (not each.is_sweep(@options) or each.is_abandoned(now, @options))
-    (each.may_be_replaced(now, @options), goes_first, each.wait(now))
-  })
-
-  if @candidates[index].may_be_replaced(now, @options) { @close(index) } else { none }
-}
-
-// Looks for two earlier rows that make a block with this one. It prefers the newest.
-fn Tracker.find_block(self, third: Size) -> Block? {
-  require third < @candidates.size
-  claim if result is some(block) { block.third == third and block.is_among(@candidates) }
-  claim if result is some(block) { block.sweep.is_within(@options) }
-
-  last_row = @candidates[third].sweep
-  for second, middle in reverse @candidates {
-    if not last_row.repeats(middle.sweep) { continue }
-    for first, top in reverse @candidates {
-      if Sweep.of_rows(top.sweep, middle.sweep, last_row, @options) is some(sweep) {
-        return Block { sweep, first, second, third }
-      }
-    }
-  }
-
-  none
+  @close(try find_replaceable(@candidates, @now + 1, @options))
 }
 
 // Replaces three rows with their block, which becomes the newest candidate.
-fn Tracker.join_rows(edit self, block: Block) {
-  proved require block.is_among(@candidates) and block.sweep.is_within(@options)
-  proved require @took_latest(block.third) and @earlier_predictions(block.third) < @now
+fn Tracker.join_rows(edit self, rows: RowMatch) {
+  proved require rows.is_among(@candidates) and rows.block.is_within(@options)
+  proved require @took_latest(rows.third) and @earlier_predictions(rows.third) < @now
   claim @candidates.size == old @candidates.size - 2 and @took_latest(@candidates.size - 1)
-  claim @earlier_predictions(@candidates.size - 1) == (old self).earlier_predictions(block.third)
+  claim @earlier_predictions(@candidates.size - 1) == (old self).earlier_predictions(rows.third)
   claim @has_same_stream(old self) and identical(@finished, old @finished)
 
-  spec first = (old @candidates)[block.first].id()
-  spec second = (old @candidates)[block.second].id()
-  spec third = (old @candidates)[block.third].id()
+  spec first = (old @candidates)[rows.first].id()
+  spec second = (old @candidates)[rows.second].id()
+  spec third = (old @candidates)[rows.third].id()
   claim @candidates[@candidates.size - 1].id() == first and first < second < third < @now - 1
   claim (old @ids)[second] == second and (old @ids)[third] == third
   claim @ids == (old @ids).map(id => if id == second or id == third { first } else { id })
 
   @ids = proof_only(@ids.map(id => if id == second or id == third { first } else { id }))
   joined = Candidate.of_block(
-    block.sweep,
-    @candidates[block.first],
-    @candidates[block.second],
-    @candidates[block.third],
+    rows.block,
+    @candidates[rows.first],
+    @candidates[rows.second],
+    @candidates[rows.third],
     @options,
   )
 
   // The block's prediction takes the place of the third row's, which no caller has seen.
-  if @candidates[block.third].lists_next(@now, @options) { @prediction_count -= 1 }
+  if @candidates[rows.third].lists_next(@now, @options) { @prediction_count -= 1 }
   if joined.lists_next(@now, @options) { @prediction_count += 1 }
 
-  var indexes = [block.first, block.second, block.third]
+  var indexes = [rows.first, rows.second, rows.third]
   indexes.sort()
   _ = @candidates.remove(indexes[2])
   _ = @candidates.remove(indexes[1])
