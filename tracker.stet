@@ -6,7 +6,7 @@ import ./memory { Memory, Remembered }
 import ./options { Options, SkipCount }
 import ./outcome { Outcome, are_first_positions, gives_id }
 import ./places { find_replaceable }
-import ./reach { Lookout, is_spent }
+import ./lookahead { is_nearest_first, look_ahead, predicts_within }
 import ./rows { RowMatch, match_rows }
 import ./stats { Stats }
 import ./sweep { Sweep, in_starting_order, matching_is_as_told }
@@ -162,30 +162,6 @@ spec fn Tracker.may_skip(self, skipped: Int, number: Int) -> Bool {
   any each in @candidates { each.may_skip(skipped, number, @now, @options) }
 }
 
-// Whether a number is one of the next `ahead` of a sweep that predicts.
-spec fn Tracker.predicts_within(self, number: Int, ahead: Int) -> Bool {
-  any each in @candidates {
-    any step in 0..ahead { each.predicts_at(number, step, @now, @options) }
-  }
-}
-
-// Whether no number is listed after one that's further off.
-spec fn Tracker.is_nearest_first(self, numbers: [Int]) -> Bool {
-  every later in 0..numbers.size {
-    every earlier in 0..later {
-      every ahead: Size {
-        if @predicts_within(numbers[later], ahead) { @predicts_within(numbers[earlier], ahead) }
-      }
-    }
-  }
-}
-
-// Whether a lookout is right about one of the sweeps that predict.
-spec fn Tracker.is_watched(self, lookout: Lookout, step: Int) -> Bool {
-  lookout.index < @candidates.size
-    and lookout.is_right(@candidates[lookout.index], step, @now, @options)
-}
-
 pub fn Tracker.new(options: Options = Options {}) -> Tracker {
   claim never panics
   claim result.stream.size == 0 and result.finished.size == 0
@@ -293,10 +269,13 @@ pub fn Tracker.predictions(self, ahead: Size = 1) -> List<Int> {
   claim never panics
   claim terminates
   claim every number: Int {
-    result.has(number) == (@predicts_within(number, ahead) and @options.is_in_range(number))
+    result.has(number)
+      == (predicts_within(@candidates, number, ahead, @now, @options)
+        and @options.is_in_range(number))
   }
 
-  claim @is_nearest_first(result) and result.all_distinct(number => number)
+  claim is_nearest_first(result, @candidates, @now, @options)
+    and result.all_distinct(number => number)
 
   // The caller is never told to prepare for a value beyond either bound.
   claim if @options.min_prediction is some(lowest) {
@@ -314,64 +293,7 @@ pub fn Tracker.predictions(self, ahead: Size = 1) -> List<Int> {
     }
   }
 
-  if @options.has_empty_range() { return [] }
-
-  // Only the sweeps that may still have something new are looked at.
-  var numbers = Set<Int>(), lookouts = List<Lookout>()
-  lookouts.reserve(@candidates.size)
-  for index, each in @candidates {
-    invariant every lookout in lookouts { @is_watched(lookout, 0) and not lookout.is_done }
-    invariant every at in 0..index {
-      not @candidates[at].is_predicting(@now, @options)
-        or any lookout in lookouts { lookout.index == at }
-    }
-
-    if each.is_predicting(@now, @options) { lookouts.push(Lookout { index }) }
-  }
-
-  for step in 0..ahead {
-    invariant every lookout in lookouts { @is_watched(lookout, step) and not lookout.is_done }
-    invariant every at, each in @candidates {
-      is_spent(each, step, @now, @options) or any lookout in lookouts { lookout.index == at }
-    }
-
-    invariant every number: Int {
-      numbers.has(number) == (@predicts_within(number, step) and @options.is_in_range(number))
-    }
-
-    invariant @is_nearest_first(numbers.keys())
-
-    if lookouts.is_empty() { break }
-
-    spec before = lookouts
-    for turn in 0..lookouts.size {
-      invariant lookouts.size == before.size
-      invariant every at, lookout in lookouts {
-        lookout.index == before[at].index
-          and @is_watched(lookout, step + Int(at < turn))
-          and (at < turn or not lookout.is_done)
-      }
-
-      invariant every number: Int {
-        numbers.has(number)
-          == (@options.is_in_range(number)
-            and (@predicts_within(number, step) or any at in 0..turn {
-              @candidates[before[at].index].predicts_at(number, step, @now, @options)
-            }))
-      }
-
-      invariant @is_nearest_first(numbers.keys())
-
-      edit lookout = lookouts[turn]
-      if lookout.look(@candidates[lookout.index], step, @now, @options) is some(number) {
-        numbers.add(number)
-      }
-    }
-
-    lookouts.retain(lookout => not lookout.is_done)
-  }
-
-  numbers.keys()
+  look_ahead(@candidates, ahead, @now, @options)
 }
 
 // Ends the stream, and returns the sweeps that were still open, in the order that they began. The
