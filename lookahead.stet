@@ -221,21 +221,21 @@ proof fn a_row_is_all_there_is(each: Candidate, count: Int, now: Size, options: 
       pattern.exact_at(pattern.size + step) == pattern.exact_at(pattern.size + step % rows.size)
     }
   } by {
-    repeats(pattern, step)
+    values_come_round(pattern, step)
   }
 }
 
 // With no offset, each value is the one a row back.
-proof fn repeats(pattern: Pattern, step: Int) {
+proof fn values_come_round(pattern: Pattern, step: Int) {
   spec rows = pattern.outer_rows()
 
-  require rows.offset == 0, every gap in pattern.gaps { gap.after <= pattern.size }
+  require rows.offset == 0
 
   claim if step >= 0 {
     pattern.exact_at(pattern.size + step) == pattern.exact_at(pattern.size + step % rows.size)
   }
 
-  if step >= rows.size { repeats(pattern, step - rows.size) }
+  if step >= rows.size { values_come_round(pattern, step - rows.size) }
 }
 
 // Whether the value that comes after `step` more is beyond a bound, with rows that don't move back.
@@ -257,7 +257,7 @@ spec fn is_away_for_good(pattern: Pattern, from: Int, options: Options) -> Bool 
 }
 
 proof fn a_row_away_is_for_good(pattern: Pattern, from: Int, to: Int, options: Options) {
-  require from >= 0, every gap in pattern.gaps { gap.after <= pattern.size }
+  require from >= 0
   require to - from >= pattern.outer_rows().size, is_away_during(pattern, from, to, options)
   claim is_away_for_good(pattern, from, options)
 
@@ -272,7 +272,7 @@ proof fn a_row_away_is_for_good(pattern: Pattern, from: Int, to: Int, options: O
 proof fn stays_away(pattern: Pattern, from: Int, step: Int, options: Options) {
   spec rows = pattern.outer_rows()
 
-  require from >= 0, every gap in pattern.gaps { gap.after <= pattern.size }
+  require from >= 0
   require is_away_during(pattern, from, from + rows.size, options)
 
   claim if step >= from { is_away(pattern, step, options) }
