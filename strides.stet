@@ -63,8 +63,9 @@ pub fn untangle(numbers: [Int], options: Options = Options {}) -> Report {
 
   var follower = Tracker(options), sweeps = List<Sweep>(), parents = List<Size>()
   for position, number in numbers {
-    invariant follower.stream == numbers[..position] and identical(sweeps, follower.finished)
-    invariant lead_to(parents, follower.ids)
+    invariant follower.stream.numbers == numbers[..position]
+      and identical(sweeps, follower.finished)
+    invariant lead_to(parents, follower.stream.ids)
 
     taken = follower.push(number)
     parent = taken.candidate else position
@@ -88,9 +89,9 @@ pub fn untangle(numbers: [Int], options: Options = Options {}) -> Report {
     permutation_distinct(sweeps, follower.finished, each => each.first_position)
   }
 
-  prove every each in sweeps { each.matches_ids(numbers, follower.ids) }
+  prove every each in sweeps { each.matches_ids(numbers, follower.stream.ids) }
 
-  assigned = assign(sweeps, parents, follower.ids)
-  proof assigning_by_id_is_exact(assigned, sweeps, numbers, follower.ids)
+  assigned = assign(sweeps, parents, follower.stream.ids)
+  proof assigning_by_id_is_exact(assigned, sweeps, numbers, follower.stream.ids)
   Report { sweeps, assignments: assigned, stats: follower.stats() }
 }

@@ -2,20 +2,21 @@
 
 import ./candidate { Candidate }
 import ./line { Entry, Line, in_stream_order }
+import ./lookahead { is_nearest_first, look_ahead, predicts_within }
 import ./memory { Memory, Remembered }
 import ./options { Options, SkipCount }
-import ./outcome { Outcome, are_first_positions, gives_id }
+import ./outcome { Outcome, gives_id }
 import ./places { find_replaceable }
-import ./lookahead { is_nearest_first, look_ahead, predicts_within }
 import ./rows { RowMatch, match_rows }
 import ./stats { Stats }
+import ./stream { Stream }
 import ./sweep { Sweep, in_starting_order, matching_is_as_told }
 import ./taker { Skip, find_expecting, find_skip }
 import ./trail { choose_line, has_trail }
 
 pub type Tracker {
   options: Options,
-  now: Size = 0,
+  internal readonly stream: Stream = Stream(),
   // Both lists have the oldest first.
   candidates: List<Candidate> = [],
   strays: List<Entry> = [],
@@ -26,12 +27,9 @@ pub type Tracker {
   // How many next values have been listed, and how many of those came in time.
   prediction_count: Size = 0,
   hit_count: Size = 0,
-  // Only proofs keep these: every number so far, and the sweeps and strays that were let go of.
-  internal readonly stream: ProofOnly<List<Int>> = proof_only([]),
+  // Only proofs keep these: the sweeps and strays that were let go of.
   internal readonly finished: ProofOnly<List<Sweep>> = proof_only([]),
   dropped: ProofOnly<List<Entry>> = proof_only([]),
-  // And for each position, the id that a caller would have for it by following the outcomes.
-  internal readonly ids: ProofOnly<List<Size>> = proof_only([]),
 }
   // Each number of the stream is in exactly one place, and nothing else is in any.
   claim every entry: Entry {
@@ -39,17 +37,20 @@ pub type Tracker {
         + @finished.sum(sweep => sweep.members.count_of(entry))
         + @strays.count_of(entry)
         + @dropped.count_of(entry)
-      == Int(entry.position < @stream.size and @stream[entry.position] == entry.number)
+      == Int(
+        entry.position < @stream.numbers.size and @stream.numbers[entry.position] == entry.number
+      )
   }
   // The ids say the same: each sweep or candidate has just the numbers with its own id, and a
   // recent stray shares its id with nothing.
-  claim @ids.size == @now and are_first_positions(@ids)
-  claim every each in @candidates { each.sweep.matches_ids(@stream, @ids) }
-  claim every sweep in @finished { sweep.matches_ids(@stream, @ids) }
+  claim every each in @candidates { each.sweep.matches_ids(@stream.numbers, @stream.ids) }
+  claim every sweep in @finished { sweep.matches_ids(@stream.numbers, @stream.ids) }
   claim every stray in @strays {
-    stray.position < @stream.size
-      and @stream[stray.position] == stray.number
-      and every position, id in @ids { (id == stray.position) == (position == stray.position) }
+    stray.position < @stream.numbers.size
+      and @stream.numbers[stray.position] == stray.number
+      and every position, id in @stream.ids {
+        (id == stray.position) == (position == stray.position)
+      }
   }
   claim @candidates.all_distinct(each => each.id())
   claim @finished.all_distinct(sweep => sweep.first_position)
@@ -57,14 +58,14 @@ pub type Tracker {
     every sweep in @finished { each.id() != sweep.first_position }
   }
   // The counts agree too.
-  claim @now == @stream.size
   claim @finished_count == @finished.sum(sweep => sweep.pattern.size)
   claim @dropped_count == @dropped.size
-  claim @now
+  claim @stream.now
     == @candidates.sum(each => each.size()) + @finished_count + @strays.size + @dropped_count
   // A prediction is a hit, is still waiting or was wasted, and each number makes one at most.
-  claim @hit_count + @candidates.count(each => each.lists_next(@now, @options)) <= @prediction_count
-  claim @prediction_count <= @now
+  claim @hit_count + @candidates.count(each => each.lists_next(@stream.now, @options))
+    <= @prediction_count
+  claim @prediction_count <= @stream.now
   // Memory doesn't grow with the stream.
   claim @candidates.size <= @options.max_candidates and @strays.size <= @options.recent_strays
   claim @memory.items.size <= 4 * @options.recent_strays
@@ -72,8 +73,8 @@ pub type Tracker {
   claim every each in @candidates { each.sweep.is_within(@options) }
   claim every sweep in @finished { sweep.is_within(@options) }
   // What's held came before the next number, so adding that keeps a sweep in order.
-  claim in_stream_order(@strays) and every stray in @strays { stray.position < @now }
-  claim every each in @candidates { each.sweep.last_position < @now }
+  claim in_stream_order(@strays) and every stray in @strays { stray.position < @stream.now }
+  claim every each in @candidates { each.sweep.last_position < @stream.now }
   // No candidate is credited with numbers that came before it last stopped, even a new block.
   claim every each in @candidates { each.has_true_streak(@options) }
   // Only a candidate that was long enough is ever handed over as a sweep.
@@ -97,26 +98,26 @@ spec fn Tracker.in_sweeps(self) -> Int {
 
 // How many predictions neither came true nor are still waiting.
 spec fn Tracker.wasted(self) -> Int {
-  @prediction_count - @hit_count - @candidates.count(each => each.lists_next(@now, @options))
+  @prediction_count - @hit_count - @candidates.count(each => each.lists_next(@stream.now, @options))
 }
 
 // Whether a candidate is the one that took the latest number.
 spec fn Tracker.took_latest(self, taker: Size) -> Bool {
   taker < @candidates.size and every index, each in @candidates {
-    (each.sweep.last_position == @now - 1) == (index == taker)
+    (each.sweep.last_position == @stream.now - 1) == (index == taker)
   }
 }
 
 // How many predictions were made before the latest number, which a certain candidate took.
 spec fn Tracker.earlier_predictions(self, taker: Size) -> Int {
   @prediction_count
-    - Int(taker < @candidates.size and @candidates[taker].lists_next(@now, @options))
+    - Int(taker < @candidates.size and @candidates[taker].lists_next(@stream.now, @options))
 }
 
 // Whether the candidate that took the latest number lists another.
 spec fn Tracker.has_new_prediction(self) -> Bool {
   any each in @candidates {
-    each.sweep.last_position == @now - 1 and each.lists_next(@now, @options)
+    each.sweep.last_position == @stream.now - 1 and each.lists_next(@stream.now, @options)
   }
 }
 
@@ -128,43 +129,43 @@ spec fn Tracker.has_finished(self, earlier: Tracker, sweep: Sweep?) -> Bool {
 // Whether the next number could start a candidate, in a free place or in another's.
 spec fn Tracker.has_room(self) -> Bool {
   @candidates.size < @options.max_candidates
-    or any each in @candidates { each.is_idle(@now + 1, @options) }
+    or any each in @candidates { each.is_idle(@stream.now + 1, @options) }
 }
 
 // Whether every place is taken, and a sweep is idle once the next number has gone by.
 spec fn Tracker.may_finish(self, sweep: Sweep) -> Bool {
   @candidates.size == @options.max_candidates and any each in @candidates {
-    each.id() == sweep.first_position and each.is_idle(@now + 1, @options)
+    each.id() == sweep.first_position and each.is_idle(@stream.now + 1, @options)
   }
 }
 
 // Whether this has had one more number than an earlier state, and has finished no more sweeps.
 spec fn Tracker.has_taken(self, earlier: Tracker, number: Int, is_hit: Bool) -> Bool {
-  @stream == earlier.stream + [number]
+  @stream.numbers == earlier.stream.numbers + [number]
     and @hit_count == earlier.hit_count + Int(is_hit)
     and identical(@finished, earlier.finished)
 }
 
 // Whether this has had the same numbers and hits as an earlier state.
 spec fn Tracker.has_same_stream(self, earlier: Tracker) -> Bool {
-  @stream == earlier.stream and @now == earlier.now and @hit_count == earlier.hit_count
+  @stream.numbers == earlier.stream.numbers and @hit_count == earlier.hit_count
 }
 
 // Whether a number is the next one of a sweep that predicts.
 spec fn Tracker.predicts_next(self, number: Int) -> Bool {
   any each in @candidates {
-    each.is_predicting(@now, @options) and each.expected == number
+    each.is_predicting(@stream.now, @options) and each.expected == number
   }
 }
 
 // Whether some sweep may reach a number by passing over this many values.
 spec fn Tracker.may_skip(self, skipped: Int, number: Int) -> Bool {
-  any each in @candidates { each.may_skip(skipped, number, @now, @options) }
+  any each in @candidates { each.may_skip(skipped, number, @stream.now, @options) }
 }
 
 pub fn Tracker.new(options: Options = Options {}) -> Tracker {
   claim never panics
-  claim result.stream.size == 0 and result.finished.size == 0
+  claim result.stream.numbers.size == 0 and result.finished.size == 0
   claim result.options == options and result.prediction_count == 0
 
   Tracker { options }
@@ -173,7 +174,7 @@ pub fn Tracker.new(options: Options = Options {}) -> Tracker {
 // At 10 ns a number, this would take over 20 years. If `push` required it instead, every caller
 // that has its own guards proved would have to count its calls.
 internal fn Tracker.out_of_positions(self) -> never {
-  proved require @stream.size == 1 << 56
+  proved require @stream.numbers.size == 1 << 56
 
   panic("a tracker takes at most 2^56 numbers")
 }
@@ -182,10 +183,10 @@ internal fn Tracker.out_of_positions(self) -> never {
 pub fn Tracker.push(edit self, number: Int) -> Outcome {
   claim never panics except [Tracker.out_of_positions]
   claim terminates
-  claim @stream == old @stream + [number]
+  claim @stream.numbers == old @stream.numbers + [number]
 
   // The outcome says where the number went, and all that moved with it.
-  claim result.updates(old @ids, @ids)
+  claim result.updates(old @stream.ids, @stream.ids)
 
   // A number that a candidate expects is never left as a stray.
   spec is_expected = (old @candidates).any(each => each.expected == number)
@@ -215,11 +216,11 @@ pub fn Tracker.push(edit self, number: Int) -> Outcome {
 
   // The caller gets each sweep that's finished.
   claim @has_finished(old self, result.finished)
-  claim if result.finished is some(sweep) { sweep.is_as_told(@stream, @ids) } by {
+  claim if result.finished is some(sweep) { sweep.is_as_told(@stream.numbers, @stream.ids) } by {
     if result.finished is some(sweep) {
       // It's the newest of the finished sweeps, which all match their ids.
       prove @finished.size > 0 and identical(@finished[@finished.size - 1], sweep)
-      matching_is_as_told(sweep, @stream, @ids)
+      matching_is_as_told(sweep, @stream.numbers, @stream.ids)
     }
   }
 
@@ -232,15 +233,15 @@ pub fn Tracker.push(edit self, number: Int) -> Outcome {
   // Each prediction is counted as it's made.
   claim @prediction_count == old @prediction_count + Int(@has_new_prediction())
 
-  if @now == Size.largest() { @out_of_positions() }
+  if @stream.now == Size.largest() { @out_of_positions() }
 
-  ids_before = @ids
-  if find_expecting(@candidates, number, @now, @options) is some(index) {
+  ids_before = @stream.ids
+  if find_expecting(@candidates, number, @stream.now, @options) is some(index) {
     is_hit = @extend(index, number, skipped: 0)
     return @settle(index, Outcome { is_hit }, ids_before)
   }
 
-  if find_skip(@candidates, number, @now, @options) is some(Skip { index, skipped }) {
+  if find_skip(@candidates, number, @stream.now, @options) is some(Skip { index, skipped }) {
     _ = @extend(index, number, skipped)
     return @settle(index, Outcome { skipped }, ids_before)
   }
@@ -270,11 +271,11 @@ pub fn Tracker.predictions(self, ahead: Size = 1) -> List<Int> {
   claim terminates
   claim every number: Int {
     result.has(number)
-      == (predicts_within(@candidates, number, ahead, @now, @options)
+      == (predicts_within(@candidates, number, ahead, @stream.now, @options)
         and @options.is_in_range(number))
   }
 
-  claim is_nearest_first(result, @candidates, @now, @options)
+  claim is_nearest_first(result, @candidates, @stream.now, @options)
     and result.all_distinct(number => number)
 
   // The caller is never told to prepare for a value beyond either bound.
@@ -293,7 +294,7 @@ pub fn Tracker.predictions(self, ahead: Size = 1) -> List<Int> {
     }
   }
 
-  look_ahead(@candidates, ahead, @now, @options)
+  look_ahead(@candidates, ahead, @stream.now, @options)
 }
 
 // Ends the stream, and returns the sweeps that were still open, in the order that they began. The
@@ -301,19 +302,20 @@ pub fn Tracker.predictions(self, ahead: Size = 1) -> List<Int> {
 pub fn Tracker.finish(edit self) -> List<Sweep> {
   claim never panics
   claim terminates
-  claim @stream == old @stream and @candidates.is_empty() and @strays.is_empty()
+  claim @stream.numbers == old @stream.numbers and @candidates.is_empty() and @strays.is_empty()
   claim is_permutation(@finished, old @finished + result)
   claim is_permutation(result, (old self).unfinished()) and in_starting_order(result)
-  claim @ids == old @ids and every sweep in result { sweep.is_within(@options) }
-  claim every sweep in result { sweep.is_as_told(@stream, @ids) } by {
-    matching_is_as_told(sweep, @stream, @ids)
+  claim @stream.ids == old @stream.ids and every sweep in result { sweep.is_within(@options) }
+  claim every sweep in result { sweep.is_as_told(@stream.numbers, @stream.ids) } by {
+    matching_is_as_told(sweep, @stream.numbers, @stream.ids)
   }
 
   claim @hit_count == old @hit_count and @prediction_count == old @prediction_count
 
   var sweeps = List<Sweep>()
   while not @candidates.is_empty() {
-    invariant @stream == old @stream and identical(@finished, old @finished + sweeps)
+    invariant @stream.numbers == old @stream.numbers
+      and identical(@finished, old @finished + sweeps)
     invariant is_permutation(@unfinished() + sweeps, (old self).unfinished())
 
     spec before = @candidates
@@ -339,8 +341,8 @@ pub fn Tracker.open_sweeps(self) -> List<Sweep> {
   claim terminates
   claim is_permutation(result, @unfinished()) and in_starting_order(result)
   claim every sweep in result { sweep.is_within(@options) }
-  claim every sweep in result { sweep.is_as_told(@stream, @ids) } by {
-    matching_is_as_told(sweep, @stream, @ids)
+  claim every sweep in result { sweep.is_as_told(@stream.numbers, @stream.ids) } by {
+    matching_is_as_told(sweep, @stream.numbers, @stream.ids)
   }
 
   @candidates
@@ -352,7 +354,8 @@ pub fn Tracker.open_sweeps(self) -> List<Sweep> {
 pub fn Tracker.stats(self) -> Stats {
   claim never panics
   claim terminates
-  claim result.numbers == @stream.size and result.in_sweeps + result.strays == result.numbers
+  claim result.numbers == @stream.numbers.size
+    and result.in_sweeps + result.strays == result.numbers
   claim result.in_sweeps == @in_sweeps()
   claim result.hits == @hit_count and result.wasted == @wasted()
   claim result.in_sweeps >= 0 and result.strays >= 0
@@ -377,70 +380,67 @@ pub fn Tracker.stats(self) -> Stats {
 
   in_sweeps = @finished_count + open
   strays = @dropped_count + @strays.size + unconfirmed
-  pending = @candidates.count(each => each.lists_next(@now, @options))
+  pending = @candidates.count(each => each.lists_next(@stream.now, @options))
   wasted = @prediction_count - @hit_count - pending
-  Stats { numbers: @now, in_sweeps, strays, hits: @hit_count, wasted }
+  Stats { numbers: @stream.now, in_sweeps, strays, hits: @hit_count, wasted }
 }
 
 // Gives a candidate a number that it expects or may skip to, and returns whether that was a hit.
 // It's inline so that an expected number pays nothing for skipping.
 inline fn Tracker.extend(edit self, index: Size, number: Int, skipped: SkipCount) -> Bool {
-  proved require @now < Size.largest()
+  proved require @stream.now < Size.largest()
   proved require index < @candidates.size
     and if skipped == 0 {
       @candidates[index].expected == number
     } else {
-      @candidates[index].may_skip(skipped, number, @now, @options)
+      @candidates[index].may_skip(skipped, number, @stream.now, @options)
     }
 
   claim @has_taken(old self, number, result)
-  claim result == (skipped == 0 and (old @candidates)[index].lists_next(old @now, old @options))
+  claim result
+    == (skipped == 0 and (old @candidates)[index].lists_next(old @stream.now, old @options))
   claim @took_latest(index) and @earlier_predictions(index) == old @prediction_count
-  claim gives_id(old @ids, @ids, @candidates[index].id(), [])
+  claim gives_id(old @stream.ids, @stream.ids, @candidates[index].id(), [])
 
   // No candidate starts to predict just because a number goes by.
-  spec waiting = @candidates.count(each => each.lists_next(@now + 1, @options))
-    - Int(@candidates[index].lists_next(@now + 1, @options))
-  prove waiting + Int(@candidates[index].lists_next(@now, @options))
-    <= @candidates.count(each => each.lists_next(@now, @options))
+  spec waiting = @candidates.count(each => each.lists_next(@stream.now + 1, @options))
+    - Int(@candidates[index].lists_next(@stream.now + 1, @options))
+  prove waiting + Int(@candidates[index].lists_next(@stream.now, @options))
+    <= @candidates.count(each => each.lists_next(@stream.now, @options))
 
-  @ids = proof_only(@ids + [@candidates[index].id()])
   edit chosen = @candidates[index]
-  is_hit = skipped == 0 and chosen.lists_next(@now, @options)
+  is_hit = skipped == 0 and chosen.lists_next(@stream.now, @options)
   if not chosen.is_sweep(@options) {
     @memory.add(Remembered { number, stride: chosen.sweep.pattern.stride }, @options)
   }
 
-  entry = Entry { position: @now, number }
+  entry = @stream.advance(number, chosen.id())
   if skipped == 0 { chosen.confirm(entry, @options) } else { chosen.skip(entry, skipped, @options) }
 
-  @now += 1
-  prove @candidates.count(each => each.lists_next(@now, @options))
-    == waiting + Int(@candidates[index].lists_next(@now, @options))
-  @stream = proof_only(@stream + [number])
+  prove @candidates.count(each => each.lists_next(@stream.now, @options))
+    == waiting + Int(@candidates[index].lists_next(@stream.now, @options))
   if is_hit { @hit_count += 1 }
-  if @candidates[index].lists_next(@now, @options) { @prediction_count += 1 }
+  if @candidates[index].lists_next(@stream.now, @options) { @prediction_count += 1 }
   is_hit
 }
 
 // Starts a candidate from two strays, and the new number that continues them.
 fn Tracker.start(edit self, line: Line, number: Int) {
-  proved require @now < Size.largest()
+  proved require @stream.now < Size.largest()
   proved require line.leads_to(@strays, number) and @candidates.size < @options.max_candidates
 
   spec absorbed = [(old @strays)[line.second].position]
   claim @has_taken(old self, number, false)
   claim @candidates.size > 0 and @took_latest(@candidates.size - 1)
   claim @earlier_predictions(@candidates.size - 1) == old @prediction_count
-  claim gives_id(old @ids, @ids, @candidates[@candidates.size - 1].id(), absorbed)
+  claim gives_id(old @stream.ids, @stream.ids, @candidates[@candidates.size - 1].id(), absorbed)
 
   second = @strays.remove(line.second)
   first = @strays.remove(line.first)
-  @ids = proof_only(@ids.with_item_at(second.position, first.position) + [first.position])
-  started = Candidate.start(first, second, Entry { position: @now, number }, @options)
-  @now += 1
-  @stream = proof_only(@stream + [number])
-  if started.lists_next(@now, @options) { @prediction_count += 1 }
+  third = @stream.advance(number, id: @stream.now)
+  @stream.join(first.position, second.position, third.position)
+  started = Candidate.start(first, second, third, @options)
+  if started.lists_next(@stream.now, @options) { @prediction_count += 1 }
   @candidates.push(started)
 }
 
@@ -448,23 +448,22 @@ fn Tracker.start(edit self, line: Line, number: Int) {
 // were held, a block's rows would pile up, and lines across them would break each new row, even
 // once there's room.
 fn Tracker.drop_line(edit self, line: Line, number: Int) {
-  proved require @now < Size.largest() and line.leads_to(@strays, number)
-  claim @has_taken(old self, number, false) and gives_id(old @ids, @ids, old @now, [])
+  proved require @stream.now < Size.largest() and line.leads_to(@strays, number)
+  claim @has_taken(old self, number, false)
+    and gives_id(old @stream.ids, @stream.ids, old @stream.now, [])
   claim @prediction_count == old @prediction_count and not @has_new_prediction()
 
   second = @strays.remove(line.second)
-  @dropped =
-    proof_only(@dropped + @strays[..line.first + 1] + [second, Entry { position: @now, number }])
+  third = @stream.advance(number, id: @stream.now)
+  @dropped = proof_only(@dropped + @strays[..line.first + 1] + [second, third])
   @strays.remove_range(0, line.first + 1)
   @dropped_count += line.first + 3
-  @ids = proof_only(@ids + [@now])
-  @now += 1
-  @stream = proof_only(@stream + [number])
 }
 
 fn Tracker.add_stray(edit self, number: Int) {
-  proved require @now < Size.largest()
-  claim @has_taken(old self, number, false) and gives_id(old @ids, @ids, old @now, [])
+  proved require @stream.now < Size.largest()
+  claim @has_taken(old self, number, false)
+    and gives_id(old @stream.ids, @stream.ids, old @stream.now, [])
   claim @prediction_count == old @prediction_count and not @has_new_prediction()
 
   if @strays.size == @options.recent_strays {
@@ -473,10 +472,7 @@ fn Tracker.add_stray(edit self, number: Int) {
     @dropped_count += 1
   }
 
-  @strays.push(Entry { position: @now, number })
-  @ids = proof_only(@ids + [@now])
-  @now += 1
-  @stream = proof_only(@stream + [number])
+  @strays.push(@stream.advance(number, id: @stream.now))
 }
 
 // Completes the outcome for a candidate that has just taken a number. The number may have ended a
@@ -488,9 +484,9 @@ inline fn Tracker.settle(
   take outcome: Outcome,
   ids_before: ProofOnly<List<Size>>,
 ) -> Outcome {
-  proved require @took_latest(taker) and @earlier_predictions(taker) < @now
-  proved require gives_id(ids_before, @ids, @candidates[taker].id(), outcome.absorbed)
-  claim result.candidate is not none and result.updates(ids_before, @ids)
+  proved require @took_latest(taker) and @earlier_predictions(taker) < @stream.now
+  proved require gives_id(ids_before, @stream.ids, @candidates[taker].id(), outcome.absorbed)
+  claim result.candidate is not none and result.updates(ids_before, @stream.ids)
   claim result.skipped == old outcome.skipped
   claim result.is_hit == old outcome.is_hit and identical(result.finished, old outcome.finished)
   claim @has_same_stream(old self) and identical(@finished, old @finished)
@@ -500,7 +496,7 @@ inline fn Tracker.settle(
   while match_rows(@candidates, index, @options) is some(rows) {
     decreases @candidates.size
     invariant @earlier_predictions(index) == (old self).earlier_predictions(taker)
-    invariant gives_id(ids_before, @ids, @candidates[index].id(), outcome.absorbed)
+    invariant gives_id(ids_before, @stream.ids, @candidates[index].id(), outcome.absorbed)
 
     outcome.absorbed.extend([@candidates[rows.second].id(), @candidates[index].id()])
     @join_rows(rows)
@@ -513,9 +509,11 @@ inline fn Tracker.settle(
 
 // If every place is taken, frees one if it can. Returns the sweep that this finished, if any.
 fn Tracker.make_room(edit self) -> Sweep? {
-  proved require @now < Size.largest()
+  proved require @stream.now < Size.largest()
   claim @has_same_stream(old self) and @has_finished(old self, result)
-  claim @ids == old @ids and @strays == old @strays and @prediction_count == old @prediction_count
+  claim @stream.ids == old @stream.ids
+    and @strays == old @strays
+    and @prediction_count == old @prediction_count
   claim result is none or @candidates.size < @options.max_candidates
   claim (@candidates.size < @options.max_candidates) == (old self).has_room()
   claim if result is some(sweep) { (old self).may_finish(sweep) }
@@ -523,13 +521,13 @@ fn Tracker.make_room(edit self) -> Sweep? {
   if @candidates.size < @options.max_candidates { return none }
 
   // The number that needs the room has gone by too.
-  @close(try find_replaceable(@candidates, @now + 1, @options))
+  @close(try find_replaceable(@candidates, @stream.now + 1, @options))
 }
 
 // Replaces three rows with their block, which becomes the newest candidate.
 fn Tracker.join_rows(edit self, rows: RowMatch) {
   proved require rows.is_among(@candidates) and rows.block.is_within(@options)
-  proved require @took_latest(rows.third) and @earlier_predictions(rows.third) < @now
+  proved require @took_latest(rows.third) and @earlier_predictions(rows.third) < @stream.now
   claim @candidates.size == old @candidates.size - 2 and @took_latest(@candidates.size - 1)
   claim @earlier_predictions(@candidates.size - 1) == (old self).earlier_predictions(rows.third)
   claim @has_same_stream(old self) and identical(@finished, old @finished)
@@ -537,11 +535,13 @@ fn Tracker.join_rows(edit self, rows: RowMatch) {
   spec first = (old @candidates)[rows.first].id()
   spec second = (old @candidates)[rows.second].id()
   spec third = (old @candidates)[rows.third].id()
-  claim @candidates[@candidates.size - 1].id() == first and first < second < third < @now - 1
-  claim (old @ids)[second] == second and (old @ids)[third] == third
-  claim @ids == (old @ids).map(id => if id == second or id == third { first } else { id })
+  claim @candidates[@candidates.size - 1].id() == first and first < second < third < @stream.now - 1
+  claim (old @stream.ids)[second] == second and (old @stream.ids)[third] == third
+  claim @stream.ids
+    == (old @stream.ids).map(id => if id == second or id == third { first } else { id })
 
-  @ids = proof_only(@ids.map(id => if id == second or id == third { first } else { id }))
+  // The block's prediction takes the place of the third row's, which no caller has seen.
+  if @candidates[rows.third].lists_next(@stream.now, @options) { @prediction_count -= 1 }
   joined = Candidate.of_block(
     rows.block,
     @candidates[rows.first],
@@ -550,9 +550,8 @@ fn Tracker.join_rows(edit self, rows: RowMatch) {
     @options,
   )
 
-  // The block's prediction takes the place of the third row's, which no caller has seen.
-  if @candidates[rows.third].lists_next(@now, @options) { @prediction_count -= 1 }
-  if joined.lists_next(@now, @options) { @prediction_count += 1 }
+  if joined.lists_next(@stream.now, @options) { @prediction_count += 1 }
+  @stream.join(joined.id(), @candidates[rows.second].id(), @candidates[rows.third].id())
 
   var indexes = [rows.first, rows.second, rows.third]
   indexes.sort()
@@ -561,7 +560,7 @@ fn Tracker.join_rows(edit self, rows: RowMatch) {
   _ = @candidates.remove(indexes[0])
 
   // Only the third row had the latest number.
-  prove every each in @candidates { each.sweep.last_position != @now - 1 }
+  prove every each in @candidates { each.sweep.last_position != @stream.now - 1 }
   @candidates.push(joined)
 }
 
