@@ -312,24 +312,8 @@ pub fn Tracker.finish(edit self) -> List<Sweep> {
 
   claim @hit_count == old @hit_count and @prediction_count == old @prediction_count
 
-  var sweeps = List<Sweep>()
-  while not @candidates.is_empty() {
-    invariant @stream.numbers == old @stream.numbers
-      and identical(@finished, old @finished + sweeps)
-    invariant is_permutation(@unfinished() + sweeps, (old self).unfinished())
-
-    spec before = @candidates
-    spec all = @unfinished() + sweeps
-    if @close(@candidates.size - 1) is some(sweep) { sweeps.push(sweep) }
-
-    // Without these, the invariant's proof is easily lost to an edit elsewhere.
-    prove identical(before, @candidates + [before[before.size - 1]])
-    prove is_permutation(@unfinished() + sweeps, all)
-  }
-
-  @dropped_count += @strays.size
-  @dropped = proof_only(@dropped + @strays)
-  @strays.clear()
+  var sweeps = @close_all()
+  @drop_strays(0, count: @strays.size)
   @memory = Memory()
   sweeps.sort_by(sweep => sweep.first_position)
   sweeps
@@ -453,26 +437,30 @@ fn Tracker.drop_line(edit self, line: Line, number: Int) {
     and gives_id(old @stream.ids, @stream.ids, old @stream.now, [])
   claim @prediction_count == old @prediction_count and not @has_new_prediction()
 
-  second = @strays.remove(line.second)
-  third = @stream.advance(number, id: @stream.now)
-  @dropped = proof_only(@dropped + @strays[..line.first + 1] + [second, third])
-  @strays.remove_range(0, line.first + 1)
-  @dropped_count += line.first + 3
+  @drop_strays(line.second, count: 1)
+  @drop_strays(0, count: line.first + 1)
+  @add_stray(number)
+  @drop_strays(@strays.size - 1, count: 1)
 }
 
-fn Tracker.add_stray(edit self, number: Int) {
+// Holds a number as the newest stray. It's inline since this is all that most noise needs.
+inline fn Tracker.add_stray(edit self, number: Int) {
   proved require @stream.now < Size.largest()
   claim @has_taken(old self, number, false)
     and gives_id(old @stream.ids, @stream.ids, old @stream.now, [])
   claim @prediction_count == old @prediction_count and not @has_new_prediction()
 
-  if @strays.size == @options.recent_strays {
-    @dropped = proof_only(@dropped + [@strays[0]])
-    _ = @strays.remove(0)
-    @dropped_count += 1
-  }
-
+  if @strays.size == @options.recent_strays { @drop_strays(0, count: 1) }
   @strays.push(@stream.advance(number, id: @stream.now))
+}
+
+// Lets go of some recent strays, which stay strays for good.
+inline fn Tracker.drop_strays(edit self, from: Size, count: Size) {
+  proved require from + count <= @strays.size
+
+  @dropped = proof_only(@dropped + @strays[from..from + count])
+  @dropped_count += count
+  @strays.remove_range(from, from + count)
 }
 
 // Completes the outcome for a candidate that has just taken a number. The number may have ended a
@@ -581,4 +569,28 @@ fn Tracker.close(edit self, index: Size) -> Sweep? {
   @finished_count += closed.size()
   @finished = proof_only(@finished + [closed.sweep])
   closed.sweep
+}
+
+// Stops following every candidate, and returns those that are sweeps.
+fn Tracker.close_all(edit self) -> List<Sweep> {
+  claim @candidates.is_empty() and @has_same_stream(old self)
+  claim identical(@finished, old @finished + result)
+  claim is_permutation(result, (old self).unfinished())
+
+  var sweeps = List<Sweep>()
+  while not @candidates.is_empty() {
+    invariant @stream.numbers == old @stream.numbers
+      and identical(@finished, old @finished + sweeps)
+    invariant is_permutation(@unfinished() + sweeps, (old self).unfinished())
+
+    spec before = @candidates
+    spec all = @unfinished() + sweeps
+    if @close(@candidates.size - 1) is some(sweep) { sweeps.push(sweep) }
+
+    // Without these, the invariant's proof is easily lost to an edit elsewhere.
+    prove identical(before, @candidates + [before[before.size - 1]])
+    prove is_permutation(@unfinished() + sweeps, all)
+  }
+
+  sweeps
 }
