@@ -21,7 +21,7 @@ pub fn Memory.latest(self, options: Options) -> [Remembered] {
   @items.last_items(2 * min(options.recent_strays, @items.size))
 }
 
-pub fn Memory.add(edit self, item: Remembered, options: Options) {
+pub fn Memory.add(edit self, number: Int, stride: Int?, options: Options) {
   claim @items.size <= max(old @items.size, 4 * options.recent_strays)
 
   if @items.size / 4 >= options.recent_strays {
@@ -30,8 +30,8 @@ pub fn Memory.add(edit self, item: Remembered, options: Options) {
     for kept in @items { @marks.add(kept.number) }
   }
 
-  @items.push(item)
-  @marks.add(item.number)
+  @items.push(Remembered { number, stride })
+  @marks.add(number)
 }
 
 // Whether a number was in a line with this stride. A line's first two numbers came before it had a

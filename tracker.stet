@@ -3,7 +3,7 @@
 import ./candidate { Candidate }
 import ./line { Entry, Line, in_stream_order }
 import ./lookahead { is_nearest_first, look_ahead, predicts_within }
-import ./memory { Memory, Remembered }
+import ./memory { Memory }
 import ./options { Options, SkipCount }
 import ./outcome { Outcome, gives_id }
 import ./places { find_replaceable }
@@ -235,8 +235,12 @@ pub fn Tracker.push(edit self, number: Int) -> Outcome {
 
   if @stream.now == Size.largest() { @out_of_positions() }
 
+  // The number goes to the first that will have it: a candidate that expects it, a sweep that skips
+  // to it, a new candidate, or the strays. It's remembered too, unless a sweep takes it.
   ids_before = @stream.ids
   if find_expecting(@candidates, number, @stream.now, @options) is some(index) {
+    taker = @candidates[index]
+    if not taker.is_sweep(@options) { @memory.add(number, taker.sweep.pattern.stride, @options) }
     is_hit = @extend(index, number, skipped: 0)
     return @settle(index, Outcome { is_hit }, ids_before)
   }
@@ -246,13 +250,13 @@ pub fn Tracker.push(edit self, number: Int) -> Outcome {
     return @settle(index, Outcome { skipped }, ids_before)
   }
 
-  line = choose_line(@strays, number, @memory, @candidates, @options) else {
-    @memory.add(Remembered { number, stride: none }, @options)
+  chosen = choose_line(@strays, number, @memory, @candidates, @options)
+  @memory.add(number, chosen?.stride(@strays, number), @options)
+  line = chosen else {
     @add_stray(number)
     return Outcome {}
   }
 
-  @memory.add(Remembered { number, stride: line.stride(@strays, number) }, @options)
   finished = @make_room()
   if @candidates.size == @options.max_candidates {
     @drop_line(line, number)
@@ -394,16 +398,12 @@ inline fn Tracker.extend(edit self, index: Size, number: Int, skipped: SkipCount
 
   edit chosen = @candidates[index]
   is_hit = skipped == 0 and chosen.lists_next(@stream.now, @options)
-  if not chosen.is_sweep(@options) {
-    @memory.add(Remembered { number, stride: chosen.sweep.pattern.stride }, @options)
-  }
-
+  if is_hit { @hit_count += 1 }
   entry = @stream.advance(number, chosen.id())
   if skipped == 0 { chosen.confirm(entry, @options) } else { chosen.skip(entry, skipped, @options) }
 
   prove @candidates.count(each => each.lists_next(@stream.now, @options))
     == waiting + Int(@candidates[index].lists_next(@stream.now, @options))
-  if is_hit { @hit_count += 1 }
   if @candidates[index].lists_next(@stream.now, @options) { @prediction_count += 1 }
   is_hit
 }
