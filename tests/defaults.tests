@@ -2,16 +2,13 @@
 // default patience and confirmations.
 
 import strides { Options, Pattern, Tracker }
-import ./helpers { push_all, repeat, run, tracker_after }
-
-// Just enough strays to stop a sweep: 3 misses of 24 numbers each.
-const pause = List.filled_by(72, index => 1000 + (index + 1).pow(3))
+import ./helpers { noise, push_all, repeat, run, tracker_after }
 
 test "a sweep stops on its third miss, stays open, and predicts again once it's confirmed" {
-  var tracker = tracker_after(run(0, 1, 5) + pause[..71])
+  var tracker = tracker_after(run(0, 1, 5) + noise(71))
   expect tracker.predictions() == [5]
 
-  _ = tracker.push(pause[71])
+  _ = tracker.push(noise(72)[71])
   expect tracker.predictions().is_empty() and tracker.stats().wasted == 1
   expect tracker.open_sweeps().map(sweep => sweep.expand()) == [run(0, 1, 5)]
 
@@ -25,14 +22,14 @@ test "a sweep stops on its third miss, stays open, and predicts again once it's 
 
 test "a sweep that has stopped isn't handed over until its place is needed" {
   var tracker = Tracker(Options { max_candidates: 1 })
-  expect push_all(edit tracker, run(0, 1, 5) + pause + [500, 510]).is_empty()
+  expect push_all(edit tracker, run(0, 1, 5) + noise(72) + [500, 510]).is_empty()
   expect tracker.push(520).finished?.pattern == Pattern { start: 0, stride: 1, size: 5 }
 }
 
 test "a new block is confirmed by its third row, since that row last stopped" {
   expect tracker_after(repeat(run(0, 1, 4), 100, 3)).predictions() == [300]
 
-  var tracker = tracker_after(run(0, 1, 6) + run(100, 1, 6) + run(200, 1, 5) + pause + [205])
+  var tracker = tracker_after(run(0, 1, 6) + run(100, 1, 6) + run(200, 1, 5) + noise(72) + [205])
   expect tracker.predictions().is_empty()
   _ = tracker.push(300)
   expect tracker.predictions() == [301]

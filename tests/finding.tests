@@ -4,25 +4,12 @@
 import random
 import strides { Options, untangle }
 import ./helpers { interleave, repeat, run }
-
-// Numbers that are this far apart don't line up by chance.
-fn far_off(edit rng: random.Rng) -> Int { rng.below(1 << 50) - (1 << 49) }
-
-fn any_block(edit rng: random.Rng, depth: Size) -> List<Int> {
-  // A plain run needs its confirmations, and a row doesn't.
-  width = if depth == 1 { 5 + rng.below(60) } else { 3 + rng.below(5) }
-  var numbers = run(far_off(edit rng), rng.below(19) - 9, width)
-  for _ in 1..depth {
-    numbers = repeat(numbers, far_off(edit rng), 3 + rng.below(3))
-  }
-
-  numbers
-}
+import ./streams { any_isolated_sweep, far_off }
 
 test "every block is found whole, given the places that its depth needs" (seed: u64) {
   var rng = random.new(seed)
   depths = List.filled_by(1 + rng.below(6), _ => Size(1 + rng.below(3)))
-  blocks = depths.map(depth => any_block(edit rng, depth))
+  blocks = depths.map(depth => any_isolated_sweep(edit rng, depth))
   strays = List.filled_by(rng.below(100), _ => far_off(edit rng))
   options = Options {
     max_candidates: depths.sum(depth => 2 * depth - 1),

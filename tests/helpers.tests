@@ -1,5 +1,7 @@
 import strides { Options, Pattern, Sweep, Tracker }
 
+pub const skipping = Options { max_skip: 4 }
+
 pub fn run(start: Int, stride: Int, size: Size) -> List<Int> {
   List.filled_by(size, index => start + index * stride)
 }

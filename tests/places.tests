@@ -3,7 +3,7 @@
 import random
 import strides { Options, untangle }
 import ./helpers { interleave, noise, push_all, repeat, run, tracker_after }
-import ./streams { any_options, any_stream }
+import ./streams { any_everyday_block, any_options, any_stream }
 
 test "sweeps that ended long ago don't keep narrow blocks from being found" {
   old_sweeps = noise(16).flat_map(start => run(-start, 1, 6))
@@ -70,19 +70,14 @@ test "rows that repeat one value are found after scans, and not their columns" {
   expect hits_in_last(1000, interleave(scans) + interleave(blocks)) == 1000
 }
 
-// Its rows may run either way or stand still, repeat one place, or be a matrix's columns.
-fn any_rows(edit rng: random.Rng, width: Size, size: Size) -> List<Int> {
-  (stride, offset) = [(1, 100), (-2, 77), (0, 64), (8, 0), (10_000, 1)][rng.below(5)]
-  repeat(run(rng.below(1 << 60), stride, width), offset, size / width + 1)[..size]
-}
-
 test "sweeps that have just ended don't keep blocks from being predicted" (seed: u64) {
   var rng = random.new(seed)
   (past_size, past_width) = (5 + rng.below(30), 3 + rng.below(40))
-  past = List.filled_by(1 + rng.below(24), _ => any_rows(edit rng, past_width, past_size))
+  past = List.filled_by(1 + rng.below(24), _ => any_everyday_block(edit rng, past_width, past_size))
 
   (count, width) = (1 + rng.below(5), 3 + rng.below(8))
-  present = interleave(List.filled_by(count, _ => any_rows(edit rng, width, 8000 / count)))
+  present =
+    interleave(List.filled_by(count, _ => any_everyday_block(edit rng, width, 8000 / count)))
   expect hits_in_last(1000, interleave(past) + present) == 1000
 }
 

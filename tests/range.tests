@@ -1,8 +1,9 @@
 // Worked cases of what `min_prediction` and `max_prediction` leave out, and what they leave alone.
 
-import strides { Options, Outcome, Tracker }
+import strides { Options, Outcome }
 import ./helpers {
-  finish_as_text, hits_and_wasted, interleave, noise, push_all, repeat, run, tracker_after,
+  finish_as_text, hits_and_wasted, interleave, noise, push_all, repeat, run, skipping,
+  tracker_after,
 }
 
 const file = Options { min_prediction: 0, max_prediction: 99 }
@@ -53,10 +54,10 @@ test "a block's rows may each run out of the range" {
   expect tracker.stats().wasted == 0 and tracker_after(numbers).stats().wasted == 2
 }
 
-const skipping = Options { max_skip: 4, min_prediction: 7, max_prediction: 99 }
+const skipping_from_7 = Options { ..skipping, min_prediction: 7, max_prediction: 99 }
 
 test "a skip to the last value wastes only the prediction that it passed over" {
-  var tracker = tracker_after(run(90, 1, 8), skipping)
+  var tracker = tracker_after(run(90, 1, 8), skipping_from_7)
   expect tracker.push(99) == Outcome { candidate: 0, skipped: 1 }
   expect tracker.predictions(8).is_empty()
   _ = tracker.finish()
@@ -64,7 +65,7 @@ test "a skip to the last value wastes only the prediction that it passed over" {
 }
 
 test "a sweep whose next value is outside may skip, and that wastes nothing" {
-  var tracker = tracker_after(run(0, 1, 5), skipping)
+  var tracker = tracker_after(run(0, 1, 5), skipping_from_7)
   expect tracker.push(8) == Outcome { candidate: 0, skipped: 3 }
   expect tracker.predictions() == [9] and tracker.stats().wasted == 0
 }

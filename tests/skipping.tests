@@ -2,10 +2,7 @@
 
 import random
 import strides { Gap, Options, Outcome, Tracker, untangle }
-import ./helpers { patterns_in, push_all, repeat, run, tracker_after, without }
-
-const skipping = Options { max_skip: 4 }
-const cubes = List.filled_by(72, index => 1000 + (index + 1).pow(3))
+import ./helpers { noise, patterns_in, push_all, repeat, run, skipping, tracker_after, without }
 
 fn after(numbers: [Int]) -> Tracker { tracker_after(numbers, skipping) }
 
@@ -49,8 +46,8 @@ test "a sweep skips no more than max_skip values" {
 
 test "a candidate that isn't predicting doesn't skip" {
   expect outcome_of(run(0, 1, 4), 5) == Outcome {}
-  expect outcome_of(run(0, 1, 5) + cubes[..71], 6).skipped == 1
-  expect outcome_of(run(0, 1, 5) + cubes, 6) == Outcome {}
+  expect outcome_of(run(0, 1, 5) + noise(71), 6).skipped == 1
+  expect outcome_of(run(0, 1, 5) + noise(72), 6) == Outcome {}
 }
 
 test "a sweep skips only to a value of its pattern" {
@@ -90,17 +87,17 @@ test "the very number that's expected ends a row of misses" {
 }
 
 test "a skip is a miss on top of those from waiting" {
-  expect after(run(0, 1, 5) + cubes[..47] + [6]).predictions() == [7]
+  expect after(run(0, 1, 5) + noise(47) + [6]).predictions() == [7]
 
-  var tracker = after(run(0, 1, 5) + cubes[..48])
+  var tracker = after(run(0, 1, 5) + noise(48))
   expect tracker.push(6) == Outcome { candidate: 0, skipped: 1 }
   expect tracker.predictions().is_empty()
 }
 
 test "the wait starts again at a skip, whose miss stays" {
-  expect after(run(0, 1, 5) + [6] + cubes[..47]).predictions() == [7]
-  expect after(run(0, 1, 5) + [6] + cubes[..48]).predictions().is_empty()
-  expect after(run(0, 1, 5) + cubes[..23] + [6] + cubes[23..70]).predictions() == [7]
+  expect after(run(0, 1, 5) + [6] + noise(47)).predictions() == [7]
+  expect after(run(0, 1, 5) + [6] + noise(48)).predictions().is_empty()
+  expect after(run(0, 1, 5) + noise(23) + [6] + noise(70)[23..]).predictions() == [7]
 }
 
 test "a skip stops a sweep even if it needs no confirmations" {

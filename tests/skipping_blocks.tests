@@ -1,9 +1,8 @@
 // Worked cases of blocks whose rows have gaps.
 
 import strides { Options, Outcome, Rows, untangle }
-import ./helpers { noise, patterns_in, push_all, repeat, run, tracker_after, without }
+import ./helpers { noise, patterns_in, push_all, repeat, run, skipping, tracker_after, without }
 
-const skipping = Options { max_skip: 4 }
 const three_rows = repeat(run(0, 1, 8), 100, 3)
 
 test "rows that cover equally many values are a block, which may skip across a row's end" {

@@ -1,5 +1,4 @@
-// Generates busy streams, in which sweeps collide, pause, have holes and reach the ends of Int's
-// range.
+// Draws options, sweeps and streams for the tests that generate their inputs.
 
 import random
 import strides { Options }
@@ -32,6 +31,7 @@ pub fn with_any_range(edit rng: random.Rng, options: Options, numbers: [Int]) ->
   }
 }
 
+// A busy stream, in which sweeps collide, pause, have holes and reach the ends of Int's range.
 pub fn any_stream(edit rng: random.Rng) -> List<Int> {
   range = [8, 60, 100_000][rng.below(3)]
   var sources = List.filled_by(1 + rng.below(3), _ => List<Int>()), numbers = List<Int>()
@@ -41,7 +41,9 @@ pub fn any_stream(edit rng: random.Rng) -> List<Int> {
   has_holes = rng.below(2) == 0
   for _ in 0..300 {
     if rng.below(switch_odds) == 0 { current = rng.below(sources.size) }
-    if sources[current].is_empty() { sources[current] = any_sweep(edit rng, range, has_holes) }
+    if sources[current].is_empty() {
+      sources[current] = any_colliding_sweep(edit rng, range, has_holes)
+    }
 
     numbers.push(
       if rng.below(noise_odds) == 0 { rng.below(range) } else { sources[current].remove(0) }
@@ -54,7 +56,8 @@ pub fn any_stream(edit rng: random.Rng) -> List<Int> {
   numbers.map(number => number *% scale +% shift)
 }
 
-fn any_sweep(edit rng: random.Rng, range: Int, has_holes: Bool) -> List<Int> {
+// A short run or block that starts below `range`, where it's likely to cross others and itself.
+fn any_colliding_sweep(edit rng: random.Rng, range: Int, has_holes: Bool) -> List<Int> {
   // A row has to be wider to skip before it's in a block.
   width = 2 + rng.below(if has_holes { 12 } else { 6 })
   var numbers = run(rng.below(range), rng.below(7) - 3, width)
@@ -74,6 +77,28 @@ fn any_sweep(edit rng: random.Rng, range: Int, has_holes: Bool) -> List<Int> {
   }
 
   kept
+}
+
+// Numbers that are this far apart don't line up by chance.
+pub fn far_off(edit rng: random.Rng) -> Int { rng.below(1 << 50) - (1 << 49) }
+
+// A run or a block of a certain depth, whose rows are far from each other and from everything else.
+pub fn any_isolated_sweep(edit rng: random.Rng, depth: Size) -> List<Int> {
+  // A plain run needs its confirmations, and a row doesn't.
+  width = if depth == 1 { 5 + rng.below(60) } else { 3 + rng.below(5) }
+  var numbers = run(far_off(edit rng), rng.below(19) - 9, width)
+  for _ in 1..depth {
+    numbers = repeat(numbers, far_off(edit rng), 3 + rng.below(3))
+  }
+
+  numbers
+}
+
+// A block of a certain width and size, in one of five everyday layouts. Its rows may run either way
+// or stand still, repeat one place, or be a matrix's columns.
+pub fn any_everyday_block(edit rng: random.Rng, width: Size, size: Size) -> List<Int> {
+  (stride, offset) = [(1, 100), (-2, 77), (0, 64), (8, 0), (10_000, 1)][rng.below(5)]
+  repeat(run(rng.below(1 << 60), stride, width), offset, size / width + 1)[..size]
 }
 
 // Up to eight runs from round starts, whose numbers line up with each other's if they take turns.
