@@ -19,7 +19,8 @@ test "a block is found among other sweeps and noise, and may end within a row" {
 }
 
 test "a block predicts the jump to its next row" {
-  expect tracker_after(repeat(run(0, 1, 4), 100, 3)).predictions(5) == [300, 301, 302, 303, 400]
+  tracker = tracker_after(repeat(run(0, 1, 4), 100, 3))
+  expect tracker.predictions() == [300] and tracker.predictions(5) == [300, 301, 302, 303, 400]
 }
 
 test "equal blocks at a steady offset nest again" {
@@ -84,7 +85,8 @@ test "a block needs its confirmations too" {
 }
 
 test "a block whose third row had stopped has to be confirmed again" {
-  var tracker = tracker_after(run(0, 1, 6) + run(100, 1, 6) + run(200, 1, 5) + noise(100) + [205])
+  pause = noise(each(72, 100))
+  var tracker = tracker_after(run(0, 1, 6) + run(100, 1, 6) + run(200, 1, 5) + pause + [205])
   expect tracker.open_sweeps().map(sweep => sweep.pattern.size) == [18]
   expect tracker.predictions().is_empty()
   expect not tracker.push(300).is_hit

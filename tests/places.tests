@@ -1,9 +1,15 @@
 // Which candidates keep their places, when there aren't enough for all.
 
 import random
-import strides { Options, untangle }
+import strides { Options, Pattern, Tracker, untangle }
 import ./helpers { interleave, noise, push_all, repeat, run, tracker_after }
 import ./streams { any_everyday_block, any_options, any_stream }
+
+test "a sweep that has stopped isn't handed over until its place is needed" {
+  var tracker = Tracker(Options { max_candidates: 1 })
+  expect push_all(edit tracker, run(0, 1, 5) + noise(72) + [500, 510]).is_empty()
+  expect tracker.push(520).finished?.pattern == Pattern { start: 0, stride: 1, size: 5 }
+}
 
 test "sweeps that ended long ago don't keep narrow blocks from being found" {
   old_sweeps = noise(16).flat_map(start => run(-start, 1, 6))

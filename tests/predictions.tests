@@ -12,9 +12,14 @@ test "a sweep predicts only after enough confirmations" {
   expect tracker_after(run(0, 10, 6), strict).predictions() == [60]
 }
 
-test "a sweep stops after repeated misses" {
-  expect tracker_after(run(0, 10, 6) + noise(7), strict).predictions() == [60]
-  expect tracker_after(run(0, 10, 6) + noise(8), strict).predictions().is_empty()
+test "a sweep stops after repeated misses, and stays open" {
+  (options, size, pause) = each((strict, 6, 2 * 4), (Options {}, 5, 3 * 24))
+  numbers = run(0, 10, size)
+  expect tracker_after(numbers + noise(pause - 1), options).predictions() == [10 * size]
+
+  stopped = tracker_after(numbers + noise(pause), options)
+  expect stopped.predictions().is_empty() and stopped.stats().wasted == 1
+  expect stopped.open_sweeps().map(sweep => sweep.expand()) == [numbers]
 }
 
 test "misses only count if they're in a row" {
@@ -23,13 +28,15 @@ test "misses only count if they're in a row" {
 }
 
 test "a sweep that has stopped has to be confirmed again" {
-  var tracker = tracker_after(run(0, 10, 20) + noise(8), strict)
-  for number in [200, 210, 220] {
+  (options, size, pause, needed) = each((strict, 20, 2 * 4, 3), (Options {}, 5, 3 * 24, 2))
+  var tracker = tracker_after(run(0, 10, size) + noise(pause), options)
+  for number in run(10 * size, 10, needed) {
     expect tracker.predictions().is_empty()
-    expect not tracker.push(number).is_hit
+    expect tracker.push(number) == Outcome { candidate: 0, is_hit: false }
   }
 
-  expect tracker.predictions() == [230] and tracker.push(230).is_hit
+  next = 10 * (size + needed)
+  expect tracker.predictions() == [next] and tracker.push(next).is_hit
 }
 
 test "the nearest predictions come first, and none comes twice" {
@@ -79,6 +86,16 @@ test "the hit rate counts a prediction once it has come true or been given up" {
   // It's too late to be a hit.
   _ = tracker.push(90)
   expect tracker.stats().hit_rate() == 0.75
+}
+
+test "the hit rate leaves out a prediction that may still come, until the stream ends" {
+  var tracker = tracker_after(run(0, 1, 10))
+  open = tracker.stats()
+  expect open.hits == 5 and open.wasted == 0 and open.hit_rate() == 1.0
+
+  _ = tracker.finish()
+  ended = tracker.stats()
+  expect ended.hits == 5 and ended.wasted == 1 and ended.hit_rate() == 5.0 / 6.0
 }
 
 test "a chance candidate doesn't take a number that was predicted" {
