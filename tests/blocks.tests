@@ -64,19 +64,6 @@ test "runs that overlap in time aren't rows" {
   expect patterns_in(numbers).map(pattern => pattern.start) == [0, 100, 200]
 }
 
-test "wide rows outlast the candidates that noise starts" {
-  triples = noise(200).flat_map(start => run(start, 7, 3))
-  block = repeat(run(0, 1, 200), 1000, 3)
-  expect patterns_in(interleave([copy block, triples])).map(pattern => pattern.expand()) == [block]
-}
-
-test "old sweeps make room for narrow rows that come slowly" {
-  old_sweeps = noise(16).flat_map(start => run(-start, 1, 6))
-  block = repeat(run(0, 1, 3), 1000, 3)
-  slowly = block[..3] + noise(100) + block[3..6] + noise(200)[100..] + block[6..]
-  expect patterns_in(old_sweeps + slowly).last()?.expand() == block
-}
-
 test "a block needs its confirmations too" {
   options = Options { confirmations: 5 }
   numbers = repeat(run(0, 1, 3), 100, 4)

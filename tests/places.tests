@@ -1,14 +1,105 @@
 // Which candidates keep their places, when there aren't enough for all.
 
 import random
-import strides { Options, Pattern, Tracker, untangle }
-import ./helpers { interleave, noise, push_all, repeat, run, tracker_after }
+import strides { Options, Outcome, Pattern, Tracker, untangle }
+import ./helpers { interleave, noise, patterns_in, push_all, repeat, run, skipping, tracker_after }
 import ./streams { any_everyday_block, any_options, any_stream }
+
+test "a sweep is finished when its place is needed" {
+  var tracker = Tracker(Options { max_candidates: 1, patience: 1, max_misses: 2 })
+  [sweep] = push_all(edit tracker, run(0, 1, 6) + run(1000, 5, 3)) else panic("one is finished")
+  expect sweep.expand() == run(0, 1, 6)
+  expect sweep.first_position == 0 and sweep.last_position == 5
+}
 
 test "a sweep that has stopped isn't handed over until its place is needed" {
   var tracker = Tracker(Options { max_candidates: 1 })
   expect push_all(edit tracker, run(0, 1, 5) + noise(72) + [500, 510]).is_empty()
   expect tracker.push(520).finished?.pattern == Pattern { start: 0, stride: 1, size: 5 }
+}
+
+test "a sweep that hasn't missed keeps its place" {
+  numbers = interleave([run(0, 1, 30), run(5000, 3, 30)])
+  expect patterns_in(numbers, Options { max_candidates: 1 })
+    == [Pattern { start: 0, stride: 1, size: 30 }]
+}
+
+test "a sweep that predicts keeps its place, even after a miss" {
+  options = Options { confirmations: 3, patience: 4, max_misses: 2, max_candidates: 1 }
+  expect tracker_after(run(0, 10, 6) + run(500, 1, 7), options).predictions() == [60]
+}
+
+test "a sweep whose next value is outside the range keeps its place, even after a miss" {
+  options = Options { max_candidates: 1, min_prediction: 0, max_prediction: 99 }
+  var tracker = tracker_after(run(95, 1, 5) + noise(30), options)
+  expect push_all(edit tracker, run(10, 3, 5)).is_empty()
+  expect tracker.push(100).candidate == 0
+}
+
+test "a sweep that a skip has stopped may lose its place at once" {
+  options = Options { ..skipping, max_candidates: 1 }
+  var predicting = tracker_after(run(0, 1, 5) + [6, 8, 500, 510], options)
+  expect predicting.push(520) == Outcome {}
+
+  var stopped = tracker_after(run(0, 1, 5) + [6, 8, 500, 510, 10], options)
+  expect stopped.push(520).finished?.pattern.size == 8
+}
+
+test "numbers that line up but find no place aren't held for later" {
+  var tracker = Tracker(Options { max_candidates: 1, patience: 4, max_misses: 1 })
+  _ = push_all(edit tracker, run(0, 1, 5) + [500, 510, 520] + noise(4))
+  expect tracker.push(530) == Outcome {} and tracker.push(540) == Outcome {}
+  expect tracker.push(550).candidate == 12
+}
+
+test "narrow blocks that take turns are all strays if there are too few places for them" {
+  numbers = interleave(noise(8).map(start => repeat(run(1000 * start, 1, 4), 1000, 50)))
+  expect untangle(numbers).stats.random_share() == 1.0
+  expect untangle(numbers, Options { max_candidates: 24 }).stats.random_share() == 0.0
+}
+
+// Short candidates give way to the rows of a block, and sweeps that have ended give way to them.
+
+test "wide rows outlast the candidates that noise starts" {
+  triples = noise(200).flat_map(start => run(start, 7, 3))
+  block = repeat(run(0, 1, 200), 1000, 3)
+  expect patterns_in(interleave([copy block, triples])).map(pattern => pattern.expand()) == [block]
+}
+
+test "rows that come in bursts outlast the candidates that start between them" {
+  triples = noise(666).flat_map(start => run(-start, 7, 3))
+  block = repeat(run(0, 1, 8), 1000, 3)
+  numbers = block[..8] + triples[..999] + block[8..16] + triples[999..] + block[16..]
+  expect untangle(numbers).sweeps.map(sweep => sweep.expand()) == [block]
+}
+
+test "a pause full of noise spares only rows that are long enough to be sweeps" {
+  (width, confirmations, is_found) = each((4, 2, false), (5, 2, true), (4, 1, true), (5, 3, false))
+  var rng = random.new(1)
+  numbers = run(1_000_000, 100, 100)
+    .flat_map(start => run(start, 1, width) + List.filled_by(100, _ => rng.below(1000)))
+  assignments = untangle(numbers, Options { confirmations }).assignments
+  in_sweeps =
+    run(0, 1, numbers.size).count(at => numbers[at] >= 1000 and assignments[at] is not none)
+  expect in_sweeps == if is_found { 100 * width } else { 0 }
+}
+
+test "short candidates go before a sweep until it's abandoned" {
+  // The run lasts for 6 numbers, so it's abandoned once 3 * (6 + 20) have gone by.
+  (row_pause, waited, is_finished) =
+    each((20, 77, false), (20, 78, true), (Size.largest(), 78, false))
+  triples = run(-100, 1, 3) + run(-900, 7, 3)
+  numbers = run(0, 1, 6) + triples + noise(waited - 9) + [-5000, -5003]
+  var tracker = tracker_after(numbers, Options { max_candidates: 3, row_pause })
+  outcome = tracker.push(-5006)
+  expect outcome.candidate is not none and (outcome.finished is not none) == is_finished
+}
+
+test "old sweeps make room for narrow rows that come slowly" {
+  old_sweeps = noise(16).flat_map(start => run(-start, 1, 6))
+  block = repeat(run(0, 1, 3), 1000, 3)
+  slowly = block[..3] + noise(100) + block[3..6] + noise(200)[100..] + block[6..]
+  expect patterns_in(old_sweeps + slowly).last()?.expand() == block
 }
 
 test "sweeps that ended long ago don't keep narrow blocks from being found" {
@@ -108,39 +199,4 @@ test "what came long ago makes no difference to what's found now" (seed: u64) {
 
 test "short runs that overlapped long ago make no difference either" {
   expect_no_trace_of_past(5809406095658511146)
-}
-
-test "narrow blocks that take turns are all strays if there are too few places for them" {
-  numbers = interleave(noise(8).map(start => repeat(run(1000 * start, 1, 4), 1000, 50)))
-  expect untangle(numbers).stats.random_share() == 1.0
-  expect untangle(numbers, Options { max_candidates: 24 }).stats.random_share() == 0.0
-}
-
-test "short candidates go before a sweep until it's abandoned" {
-  // The run lasts for 6 numbers, so it's abandoned once 3 * (6 + 20) have gone by.
-  (row_pause, waited, is_finished) =
-    each((20, 77, false), (20, 78, true), (Size.largest(), 78, false))
-  triples = run(-100, 1, 3) + run(-900, 7, 3)
-  numbers = run(0, 1, 6) + triples + noise(waited - 9) + [-5000, -5003]
-  var tracker = tracker_after(numbers, Options { max_candidates: 3, row_pause })
-  outcome = tracker.push(-5006)
-  expect outcome.candidate is not none and (outcome.finished is not none) == is_finished
-}
-
-test "a pause full of noise spares only rows that are long enough to be sweeps" {
-  (width, confirmations, is_found) = each((4, 2, false), (5, 2, true), (4, 1, true), (5, 3, false))
-  var rng = random.new(1)
-  numbers = run(1_000_000, 100, 100)
-    .flat_map(start => run(start, 1, width) + List.filled_by(100, _ => rng.below(1000)))
-  assignments = untangle(numbers, Options { confirmations }).assignments
-  in_sweeps =
-    run(0, 1, numbers.size).count(at => numbers[at] >= 1000 and assignments[at] is not none)
-  expect in_sweeps == if is_found { 100 * width } else { 0 }
-}
-
-test "rows that come in bursts outlast the candidates that start between them" {
-  triples = noise(666).flat_map(start => run(-start, 7, 3))
-  block = repeat(run(0, 1, 8), 1000, 3)
-  numbers = block[..8] + triples[..999] + block[8..16] + triples[999..] + block[16..]
-  expect untangle(numbers).sweeps.map(sweep => sweep.expand()) == [block]
 }

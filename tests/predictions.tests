@@ -103,11 +103,6 @@ test "a chance candidate doesn't take a number that was predicted" {
     == [Pattern { start: 0, stride: 10, size: 8 }]
 }
 
-test "a sweep that predicts keeps its place, even after a miss" {
-  options = Options { ..strict, max_candidates: 1 }
-  expect tracker_after(run(0, 10, 6) + run(500, 1, 7), options).predictions() == [60]
-}
-
 test "the largest options don't overflow" {
   most = Int.max_value()
   options = Options { max_candidates: most, recent_strays: most, patience: most, max_misses: most }

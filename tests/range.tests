@@ -138,12 +138,6 @@ test "a sweep that stops outside the range wastes nothing" {
   expect tracker_after(run(95, 1, 5) + noise(72), file).stats().wasted == 0
 }
 
-test "a sweep whose next value is outside keeps its place, even after a miss" {
-  var tracker = tracker_after(run(95, 1, 5) + noise(30), Options { ..file, max_candidates: 1 })
-  expect push_all(edit tracker, run(10, 3, 5)).is_empty()
-  expect tracker.push(100).candidate == 0
-}
-
 test "a chance candidate doesn't take a sweep's number that's outside the range" {
   var tracker = tracker_after(run(50, 10, 5) + [97, 98, 99], file)
   expect tracker.push(100).candidate == 0

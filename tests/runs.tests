@@ -1,7 +1,7 @@
 import random
 import strides { Options, Outcome, Pattern, Stats, Tracker }
 import ./helpers {
-  finish_as_text, hits_and_wasted, interleave, noise, patterns_in, push_all, run, tracker_after,
+  finish_as_text, hits_and_wasted, interleave, noise, patterns_in, run, tracker_after,
 }
 
 test "an empty stream has no sweeps and no random share" {
@@ -42,26 +42,6 @@ test "only recent strays start a progression" {
   options = Options { recent_strays: 4, confirmations: 0 }
   expect patterns_in([1, 2] + noise(2) + [3], options).size == 1
   expect patterns_in([1, 2] + noise(3) + [3], options).is_empty()
-}
-
-test "a sweep is finished when its place is needed" {
-  var tracker = Tracker(Options { max_candidates: 1, patience: 1, max_misses: 2 })
-  [sweep] = push_all(edit tracker, run(0, 1, 6) + run(1000, 5, 3)) else panic("one is finished")
-  expect sweep.expand() == run(0, 1, 6)
-  expect sweep.first_position == 0 and sweep.last_position == 5
-}
-
-test "a sweep that hasn't missed keeps its place" {
-  numbers = interleave([run(0, 1, 30), run(5000, 3, 30)])
-  expect patterns_in(numbers, Options { max_candidates: 1 })
-    == [Pattern { start: 0, stride: 1, size: 30 }]
-}
-
-test "numbers that line up but find no place aren't held for later" {
-  var tracker = Tracker(Options { max_candidates: 1, patience: 4, max_misses: 1 })
-  _ = push_all(edit tracker, run(0, 1, 5) + [500, 510, 520] + noise(4))
-  expect tracker.push(530) == Outcome {} and tracker.push(540) == Outcome {}
-  expect tracker.push(550).candidate == 12
 }
 
 test "a sweep resumes after a long pause" {

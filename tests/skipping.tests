@@ -106,12 +106,6 @@ test "a skip stops a sweep even if it needs no confirmations" {
   expect not tracker.push(5).is_hit and tracker.predictions() == [6]
 }
 
-test "a sweep that a skip has stopped may lose its place at once" {
-  options = Options { ..skipping, max_candidates: 1 }
-  expect outcome_of(run(0, 1, 5) + [6, 8, 500, 510], 520, options) == Outcome {}
-  expect outcome_of(run(0, 1, 5) + [6, 8, 500, 510, 10], 520, options).finished?.pattern.size == 8
-}
-
 test "a value that comes late never fills its gap" {
   var tracker = after(run(0, 1, 5) + [6])
   expect tracker.push(5) == Outcome {} and tracker.push(7).is_hit
