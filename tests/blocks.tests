@@ -1,3 +1,5 @@
+// Worked cases of when rows become a block, and of what a new block predicts.
+
 import strides { Options, Outcome, Pattern, Rows }
 import ./helpers {
   finish_as_text, hits_and_wasted, interleave, noise, patterns_in, push_all, repeat, run,

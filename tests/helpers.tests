@@ -1,6 +1,11 @@
+// Builds streams and runs trackers, for the other tests.
+
 import strides { Options, Pattern, Sweep, Tracker }
 
 pub const skipping = Options { max_skip: 4 }
+
+// The range of a file with 100 pages.
+pub const file = Options { min_prediction: 0, max_prediction: 99 }
 
 pub fn run(start: Int, stride: Int, size: Size) -> List<Int> {
   List.filled_by(size, index => start + index * stride)

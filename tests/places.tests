@@ -2,7 +2,9 @@
 
 import random
 import strides { Options, Outcome, Pattern, Tracker, untangle }
-import ./helpers { interleave, noise, patterns_in, push_all, repeat, run, skipping, tracker_after }
+import ./helpers {
+  file, interleave, noise, patterns_in, push_all, repeat, run, skipping, tracker_after,
+}
 import ./streams { any_everyday_block, any_options, any_stream }
 
 test "a sweep is finished when its place is needed" {
@@ -30,7 +32,7 @@ test "a sweep that predicts keeps its place, even after a miss" {
 }
 
 test "a sweep whose next value is outside the range keeps its place, even after a miss" {
-  options = Options { max_candidates: 1, min_prediction: 0, max_prediction: 99 }
+  options = Options { ..file, max_candidates: 1 }
   var tracker = tracker_after(run(95, 1, 5) + noise(30), options)
   expect push_all(edit tracker, run(10, 3, 5)).is_empty()
   expect tracker.push(100).candidate == 0
@@ -57,8 +59,6 @@ test "narrow blocks that take turns are all strays if there are too few places f
   expect untangle(numbers).stats.random_share() == 1.0
   expect untangle(numbers, Options { max_candidates: 24 }).stats.random_share() == 0.0
 }
-
-// Short candidates give way to the rows of a block, and sweeps that have ended give way to them.
 
 test "wide rows outlast the candidates that noise starts" {
   triples = noise(200).flat_map(start => run(start, 7, 3))

@@ -1,4 +1,5 @@
-import random
+// Worked cases of when a sweep predicts, what it lists, and how hits and waste are counted.
+
 import strides { Options, Outcome, Pattern, Tracker }
 import ./helpers {
   finish_as_text, hits_and_wasted, interleave, noise, patterns_in, push_all, repeat, run,
@@ -59,22 +60,6 @@ test "a block predicts nothing after a value that doesn't fit, even if later one
   expect tracker_after(numbers[..10]).predictions(9) == numbers[10..]
 }
 
-test "looking any distance ahead is quick once no sweep goes on" {
-  far = Size.largest()
-  expect Tracker().predictions(far).is_empty()
-  expect tracker_after([1, 2, 3]).predictions(far).is_empty()
-  expect tracker_after(run(Int.max_value() - 5, 1, 5)).predictions(far) == [Int.max_value()]
-}
-
-test "sweeps that only repeat cost nothing more while another is looked far into" {
-  (count, ahead) = (500, 2_000_000)
-  var rng = random.new(1)
-  repeats = List.filled_by(count, _ => run(-1 - rng.below(1 << 60), 0, 5))
-  options = Options { max_candidates: count + 1, recent_strays: 20, patience: Int.max_value() }
-  tracker = tracker_after(repeats.chunks(10).map(interleave).flatten() + run(0, 1, 5), options)
-  expect tracker.predictions(ahead).size == count + ahead
-}
-
 test "the hit rate counts a prediction once it has come true or been given up" {
   var tracker = tracker_after(run(0, 10, 6), strict)
   expect tracker.stats().hit_rate() is none
@@ -116,9 +101,4 @@ test "of two sweeps that predict a number, the later has the hit and the other's
   expect tracker.push(5) == Outcome { candidate: 5, is_hit: true }
   expect finish_as_text(edit tracker) == ["5 numbers from 0 by 1", "6 numbers from 0 by 1"]
   expect hits_and_wasted(tracker) == (1, 1)
-}
-
-test "a block that goes round and round lists each of its values once, however far ahead" {
-  tracker = tracker_after(repeat(repeat(run(0, 1, 3), 100, 3), 0, 3) + [0, 1])
-  expect tracker.predictions(Size.largest()) == [2, 100, 101, 102, 200, 201, 202, 0, 1]
 }

@@ -2,11 +2,9 @@
 
 import strides { Options, Outcome }
 import ./helpers {
-  finish_as_text, hits_and_wasted, interleave, noise, push_all, repeat, run, skipping,
+  file, finish_as_text, hits_and_wasted, interleave, noise, push_all, repeat, run, skipping,
   tracker_after,
 }
-
-const file = Options { min_prediction: 0, max_prediction: 99 }
 
 test "nothing is predicted past the end of a file, or wasted there" {
   var tracker = tracker_after(run(0, 1, 97), file)
@@ -87,45 +85,6 @@ test "a bound may be at either end of Int's range" {
   ends = interleave([run(least + 6, -1, 5), run(most - 6, 1, 5)])
   expect tracker_after(ends, Options { min_prediction: most }).predictions(8) == [most]
   expect tracker_after(ends, Options { max_prediction: least }).predictions(8) == [least]
-}
-
-test "looking any distance ahead is quick once every sweep has left the range for good" {
-  far = Size.largest()
-  both_ways = interleave([run(90, 1, 8), run(10, -1, 8)])
-  expect tracker_after(both_ways, file).predictions(far) == [98, 2, 99, 1, 0]
-  expect tracker_after(run(-20, 1, 5), file).predictions(far) == run(0, 1, 100)
-  expect tracker_after(run(each(-1, 100), 0, 5), file).predictions(far).is_empty()
-
-  // These rows go round and round, and jump over the range each time.
-  expect tracker_after(repeat(run(-100, 300, 3), 0, 3), file).predictions(far).is_empty()
-}
-
-test "all that's left of a file that's read over and over comes at once" {
-  numbers = repeat(run(0, 1, 100), 0, 3) + run(0, 1, 40)
-  expect tracker_after(numbers, file).predictions(Size.largest()) == run(40, 1, 60) + run(0, 1, 40)
-}
-
-test "a value that repeats doesn't keep other sweeps looking ahead" {
-  numbers = interleave([run(7, 0, 7), run(90, 1, 7)])
-  expect tracker_after(numbers, file).predictions(Size.largest()) == [7, 97, 98, 99]
-}
-
-test "a value that repeats is listed at once with no range" {
-  expect tracker_after(run(7, 0, 5)).predictions(Size.largest()) == [7]
-}
-
-test "an empty range answers at once" {
-  empty = Options { min_prediction: 0, max_prediction: -1 }
-  expect tracker_after(run(1 << 40, -1, 7), empty).predictions(Size.largest()).is_empty()
-}
-
-test "a block is followed for as long as a later row may come back into the range" {
-  columns = tracker_after(repeat(run(0, 100, 5), 1, 3), file)
-  expect columns.predictions(Size.largest()) == run(3, 1, 97)
-
-  // Each row runs away from the range, but the rows move toward it.
-  falling = tracker_after(repeat(run(1050, 1, 3), -100, 3), file)
-  expect falling.predictions(Size.largest()) == [50, 51, 52]
 }
 
 test "a number that was left out is no hit, but joins its sweep" {

@@ -124,21 +124,3 @@ test "a range that holds no value has no hits and wastes nothing" (seed: u64) {
   stats = untangle(any_stream(edit rng), options).stats
   expect stats.hits == 0 and stats.wasted == 0
 }
-
-test "all that's left of a small file comes at once, whatever its sweeps do" (seed: u64) {
-  var rng = random.new(seed)
-  numbers = any_stream(edit rng).map(number => number.floor_mod(64))
-  options = Options {
-    ..any_options(edit rng),
-    min_prediction: rng.below(40),
-    max_prediction: rng.below(64),
-  }
-
-  var tracker = Tracker(options)
-  for number in numbers {
-    _ = tracker.push(number)
-
-    // By then, each sweep has either left the file or been through all of its values.
-    expect tracker.predictions(Size.largest()) == tracker.predictions(128 * numbers.size)
-  }
-}

@@ -1,3 +1,5 @@
+// Worked cases of how plain runs are found, and of what a tracker reports about them.
+
 import random
 import strides { Options, Outcome, Pattern, Stats, Tracker }
 import ./helpers {

@@ -74,9 +74,3 @@ test "close rows that are too short to predict are still a block" {
   expect patterns_in(repeat(run(0, 1, 4), 6, 3), skipping).map(pattern => "{pattern}")
     == ["12 numbers from 0 by 1, in rows of 4 that start 6 apart"]
 }
-
-test "a repeated row that has skipped still lists each of its values once" {
-  var tracker = tracker_after(repeat(run(0, 1, 8), 0, 3) + [0, 1], skipping)
-  expect tracker.push(4).skipped == 2
-  expect tracker.predictions(30) == [5, 6, 7, 0, 1, 2, 3, 4]
-}

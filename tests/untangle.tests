@@ -1,3 +1,5 @@
+// What `untangle` reports about a whole stream.
+
 import random
 import strides { Options, Stats, Tracker, untangle }
 import ./helpers { push_all, repeat, run }
