@@ -8,7 +8,7 @@ const row_count = 5
 const gaps_in_row = 100_000
 const offset = 1 << 40
 
-fn main() -> u8 {
+fn main() {
   var numbers = List<Int>()
   for row in 0..row_count {
     var next = row * offset
@@ -20,12 +20,17 @@ fn main() -> u8 {
   }
 
   report = untangle(numbers, Options { max_skip: 100, max_gaps: Int.max_value() })
-  [sweep] = report.sweeps else return 1
-  Console.print("{sweep}\n{report.stats}")
+  [sweep] = report.sweeps else panic("expected one sweep, but found {report.sweeps.size}")
+  if sweep.pattern.nesting != [Rows { size: 5 + 104 * gaps_in_row, offset }] {
+    panic("the rows are wrong: {sweep}")
+  }
 
-  is_block = sweep.pattern.nesting == [Rows { size: 5 + 104 * gaps_in_row, offset }]
-  is_exact =
-    sweep.expand() == numbers and sweep.skipped_values().size == 100 * row_count * gaps_in_row
-  reads_back = bytes.try_decode<Pattern>(bytes.encode(sweep.pattern)) == sweep.pattern
-  if is_block and is_exact and reads_back { 0 } else { 1 }
+  if sweep.expand() != numbers { panic("it doesn't expand to the numbers: {sweep}") }
+  if sweep.skipped_values().size != 100 * row_count * gaps_in_row {
+    panic("the count of skipped values is wrong: {sweep}")
+  }
+
+  if bytes.try_decode<Pattern>(bytes.encode(sweep.pattern)) != sweep.pattern {
+    panic("it doesn't read back from bytes: {sweep}")
+  }
 }
