@@ -1,9 +1,9 @@
 #!/bin/sh
 # Adds the package to a new program as README.md says, and checks what its example prints.
 #
-# This is the quick form of slow/install.sh. It keeps this machine's cache, so `stet add` only
-# proves what has changed since the last run, and it makes no release. It adds the package as it is,
-# since those proofs are where adding it has failed before.
+# The gate runs this as it is. It then keeps this machine's cache, so `stet add` only proves what
+# has changed since the last run. slow/install.sh gives it an empty cache and --release, which also
+# proves the added package again and releases the program.
 set -eu
 
 package=$PWD
@@ -12,9 +12,11 @@ trap 'rm -rf "$work"' EXIT
 
 # Runs a command that has to end with status 0, and report nothing wrong.
 succeeds() {
-  if ! "$@" >"$work/log" 2>&1 || grep -qE 'error|NOT PROVED|NOT READY' "$work/log"; then
+  status=0
+  "$@" >"$work/log" 2>&1 || status=$?
+  if [ "$status" -ne 0 ] || grep -qE 'error|NOT PROVED|NOT READY' "$work/log"; then
     cat "$work/log"
-    echo "$* didn't go cleanly"
+    echo "$* didn't go cleanly, and ended with status $status"
     exit 1
   fi
 }
@@ -28,6 +30,15 @@ succeeds stet add "$package" "$name"
 # The example's comments show what it prints.
 sed -n '/^```stet$/,/^```$/p' "$package/README.md" | grep -v '^```' >src/main.stet
 sed -n 's|^ *Console\.print(.*)  // ||p' src/main.stet >"$work/shown"
-succeeds stet build --dev -o "$work/example"
-"$work/example" >"$work/printed"
+
+if [ "${1-}" = --release ]; then
+  succeeds stet prove deps
+  succeeds stet release
+  example=out/main
+else
+  example=$work/example
+  succeeds stet build --dev -o "$example"
+fi
+
+"$example" >"$work/printed"
 diff "$work/shown" "$work/printed"
