@@ -1,9 +1,21 @@
 # strides
-Untangles the orderly sweeps that are mixed together in a stream of integers, such as file offsets
-or page numbers. It describes each sweep in a few numbers, says what share looked random, and
-predicts what comes next.
+File offsets, page numbers and record ids often hide several orderly sweeps that are mixed together.
+This package untangles them. You pass in integers, and it describes each sweep in a few numbers,
+says what share looked random, and predicts the values that are worth preparing for.
 
-Add it to a Stet program with `stet add DIR local/strides`, where DIR is this folder.
+- A **sweep** is a **run** of evenly spaced numbers, such as 10, 20, 30, 40, 50, or a **block**,
+  whose rows are equal runs at a steady offset. Its **stride** is the step within a run.
+- A **stray** is a number that's in no sweep.
+- A **candidate** is a possible sweep that's being followed. It counts as a sweep once enough
+  numbers have **confirmed** it, by coming as it expected.
+- A tracker follows only a few candidates at once, and each of them holds one **place**.
+- A sweep **misses** when its next number is long in coming. After several misses it **stops**
+  predicting, though it may resume. It's **finished** when it loses its place or the stream ends.
+- A predicted next value is a **hit** if it comes in time, and is **wasted** if it doesn't.
+
+## Using it
+Add it to a Stet program with `stet add DIR local/strides`, where DIR is this folder. Put this
+example in src/main.stet, and `stet run` prints what its comments show.
 
 ```stet
 import local/strides { Options, Tracker, untangle }
@@ -38,196 +50,152 @@ fn main() {
 }
 ```
 
-demo/main.stet is a longer example.
+For a longer example, run `stet run demo/main.stet` in this folder.
 
 | Call | What it does |
 |-|-|
-| `Tracker(options)` | Starts a stream. The options can be left out. |
-| `tracker.push(number)` | Returns which candidate took the number, whether it was a hit, how many values were `skipped` to reach it, and any sweep that was finished to make room. The tracker doesn't keep that sweep. |
-| `tracker.predictions(ahead)` | The next `ahead` values of each sweep that predicts, nearest first, without those outside the range. The default is 1. |
-| `tracker.stats()` | The counts so far, with `random_share()` and `hit_rate()`. Each is none until there's something to measure. |
-| `tracker.open_sweeps()` | The sweeps that aren't finished yet. |
+| `tracker.push(number)` | Says which candidate took the number and whether it was a hit. It also hands you any sweep that it finished, which the tracker doesn't keep. |
+| `tracker.predictions(ahead)` | Lists the next `ahead` values of each sweep that predicts, or just one by default. |
+| `tracker.stats()` | Returns the counts so far. Their `random_share()` and `hit_rate()` are none until there's something to measure. |
+| `tracker.open_sweeps()` | Returns the sweeps that aren't finished yet. |
 | `tracker.finish()` | Ends the stream, and returns those sweeps. |
-| `untangle(numbers, options)` | Does a whole stream at once, and also says which sweep each number is in. |
-| `sweep.expand()` | The sweep's numbers, in order. |
-| `sweep.skipped_values()` | The values that it passed over, in order. |
-| `sweep.pattern` | Its description, as plain data that you can rebuild, or store as JSON or bytes: `start`, `stride`, `size`, `nesting` and `gaps`. It has `expand()` and `skipped_values()` too, and `at(index)` for an index of 0 or more. |
-
-## How it decides
-- A number goes to a candidate that expects it, or else to a sweep that may skip to it. Otherwise,
-  if it's evenly spaced with two recent strays, the three start a candidate. Otherwise it's a stray.
-  A stride may be negative or 0. Three that find no place stay strays, and start nothing later.
-- Runs that take turns from round starts can line up with each other, as 4, 1008 and 2012 do after
-  0, 1000 and 2000. So a number that's evenly spaced with four recent ones that no sweep took is
-  kept for that run, unless its other line looks like a block's next row or a scan with holes. Such
-  runs begin about four turns late. Where a turn is long enough to be a sweep, as with five runs by
-  1 to 5, those first turns come out as sweeps of their own. Runs with one stride may come out as a
-  block, which needs three places, so leave a few to spare. With none, some may stay strays.
-- A candidate counts as a sweep once it has 3 + `confirmations` numbers. Until then its numbers
-  count as strays, and they stay strays if it never does. It predicts once it has been confirmed
-  since it last stopped.
-- Three equal runs, one after another at a steady offset, become the rows of a block. Three equal
-  blocks nest in the same way. A row needs at least three numbers. Rows that overlap, such as 0 to 7
-  and then 4 to 11, often come out as interleaved runs instead, since the first row expects the 8.
-- `max_candidates` limits the depth, since two rows of each level hold places while they wait for a
-  third. Counting a plain run as 1 deep, a block that's d deep needs 2d - 1 places, beside those
-  that other sweeps hold. So the default reaches 8 deep. A deeper one comes out as several sweeps:
-  one that's 12 deep, with three of everything, as 81 that are 8 deep. With 23 places it's one.
-- A block that follows other sweeps may lose numbers until those give up their places. If you lower
-  `max_candidates`, leave two places to spare, or its rows can go on keeping each other out.
-- A new block is confirmed by the numbers of its third row, apart from any that came before that
-  row last stopped, and any that it skipped to.
-- The hit rate is the share of predicted next values that came before their sweep stopped,
-  skipped them, was finished or became a row of a block. It leaves out those that still may,
-  values further ahead and values outside the range.
-- `random_share()` is the share of strays. Noise with very few distinct values has almost none,
-  since each value makes a sweep of stride 0. And with more sweeps at once than the options allow
-  for, it can be 1, as it is by default for 8 blocks with rows of 4 that take turns.
-
-| Option | Default | Meaning |
-|-|-|-|
-| `max_candidates` | 16 | How many progressions are followed at once. For blocks that are d deep, use at least 2d - 1. |
-| `recent_strays` | 64 | How many of the latest strays may start one. For n sweeps that take turns, use at least 2n. |
-| `confirmations` | 2 | How many expected numbers have to follow the first three. A sweep that has stopped needs this many again. |
-| `patience` | 24 | A sweep misses each time that this many numbers go by without the one it expects. For n sweeps that take turns, use at least n. |
-| `max_misses` | 3 | It stops predicting after this many misses in a row. |
-| `row_pause` | 1000 | How many numbers may go by between a block's first rows, when short candidates want their places. It only protects rows of at least 3 + `confirmations` numbers, which is 5 by default. A shorter row is a short candidate itself, and can lose its place after a pause of `patience`. The higher it is, the longer a sweep that has really ended can keep short ones out: for 3 times as long as it lasted, plus 3 times this. |
-| `max_skip` | 0 | The most values that a sweep may pass over at once, from 0 to 100. With 0, a hole ends its sweep. |
-| `max_gaps` | 256 | The most gaps that one sweep may have. Each takes 16 bytes. |
-| `min_prediction` | none | The lowest value worth preparing for. It may be any Int, and none sets no bound. |
-| `max_prediction` | none | The highest value worth preparing for, in the same way. |
-
-With the defaults, a number takes about 10 to 35 ns in a long sweep, and 170 ns if it's
-random. bench/main.stet measures that. Noise with only about a hundred distinct values takes twice
-as long. Large options cost much more: a random number takes about 2 µs with 256 `recent_strays` and
-100 µs with 1,024, and short runs of equal size take about 17 µs a number with 256 `max_candidates`.
-
-## The range
-The range is `min_prediction` to `max_prediction`, with both included. If the lowest is above the
-highest, nothing is listed.
-- `predictions` gives the list that it would with no range, in the same order, without the values
-  outside. A sweep looks no further ahead to make up for those, but its later values that lie inside
-  are still listed.
-- A value that was left out is never wasted, and is no hit if it comes.
-- The range doesn't filter the stream. A sweep whose next value is outside still counts as one that
-  predicts, so it keeps its place and its trust, and may skip.
-- `predictions` stops looking into a sweep once it has left the range for good, or can only repeat
-  its values, and an empty range answers at once. So a huge `ahead` gives all that's left of a file.
-  It still takes time for each value until then, so keep `ahead` small if a sweep may be far from
-  the range and moving toward it.
-- Options that earlier releases stored read back with no bounds. But those releases refuse options
-  in this release's bytes, even with no bounds, and ignore the bounds in its JSON.
-
-## Skipping
-With a `max_skip`, a sweep carries on past holes. A scan of 10,000 pages with a tenth missing is
-about 600 sweeps by default, and 57% of it is predicted. With a `max_skip` of 4, it's usually 4 to 9
-sweeps, and 89% is predicted.
-- A sweep may skip if it's predicting, has fewer than `max_gaps` gaps, and reaches the number by
-  passing over 1 to `max_skip` values of its pattern, all within Int's range. A block may skip
-  across a row's end. The shortest skip wins, and then the sweep that had a number most recently.
-- Those values are one gap, and one that comes late never fills it. A `Gap` says how many of the
-  sweep's numbers came before it (`after`), and how many values were `skipped`. A pattern's `size`,
-  `expand` and `at` leave them out, as the stats do. Its row sizes count them.
-- A skip is no hit and no confirmation. It's one miss, on top of those from waiting, and misses stay
-  in a row until the sweep gets the very number that it expects. A skip that makes `max_misses`
-  keeps its number, but stops the sweep.
-- Rows are equal if they cover equally many values, wherever their gaps are. Three become a block
-  only if they have at most `max_gaps` gaps in all. The block keeps its third row's misses.
-
-Its limits:
-- Rows so close that the first can skip to the second become one run with gaps, and not a block.
-  With a `max_skip` of 4, that goes for rows of 8 that start 12 apart, but not 13 apart. Each new
-  row then costs a gap and a miss, so keep `max_skip` below the count of values between rows.
-- Only a sweep that predicts can skip, so a hole among a run's first 3 + `confirmations` numbers
-  still ends it. Until a block is found, a row that lacks its first or last value doesn't match.
-- Where a scan starts among holes, it can be taken for interleaved runs of a larger stride, such as
-  its odd and its even pages. They skip too, so they last. They're exact and are predicted about as
-  well, but a long scan gets more of these chances each time that a sweep ends. Two million pages
-  with a tenth missing came out as 3,603 sweeps, and as 23 with a `max_gaps` of a million and a
-  `max_misses` of 8.
-- A pattern whose gaps are out of order, or that has one after more numbers than its `size`, is
-  refused when it's read from JSON or bytes, and panics if you build it. The package never made one,
-  so all that it stored reads back, even if `stet check` asks you to give up `Pattern`'s old data.
-- What releases without skipping stored reads back, with no gaps. But they refuse this release's
-  bytes, and ignore the gaps in its JSON, which gives them the wrong numbers.
-
-A number that's expected takes no longer with skipping. Any other is compared with up to `max_skip`
-values of each sweep that predicts, at about 1 to 2 ns each, and more for a block. Among 16 runs, a
-random number takes about 140 ns with a `max_skip` of 0, 250 ns with 4, and 2 µs with 100.
-`at` takes time for each gap, so use `expand` to get many numbers.
+| `untangle(numbers, options)` | Does a whole stream at once, and says which sweep each number is in. |
+| `sweep.pattern` | Is the sweep's description, as plain data: `start`, `stride`, `size`, `nesting` and `gaps`. Like the sweep, it has `expand()` and `skipped_values()`. It also has `at(index)`, for an index of 0 or more. |
 
 ## What's proved
-With any numbers and any valid options:
-- Each number is in exactly one place: a sweep, a candidate or the strays. The counts of numbers in
-  sweeps and of strays add up to the numbers passed in, and each finished sweep is handed to you.
-  The count in sweeps never falls.
-- Expanding a sweep gives exactly the numbers that it took, in the order that they came. Those are
-  just the numbers that `push` told you have its id, once you've followed what was `absorbed`.
-- A sweep's numbers and its `skipped_values()` together are exactly its pattern, from its first
-  number to its last. No gap is longer than `max_skip`, and no sweep has more than `max_gaps`.
-- `open_sweeps` and `finish` return every unfinished sweep once, in the order that they began.
-- `untangle` assigns each number to one sweep or to none. Each sweep expands to exactly the numbers
-  assigned to it, in order, and the report's counts of numbers and strays agree with its sweeps.
-  Each has at least 3 + `confirmations` numbers.
+These hold for any numbers and any valid options.
+- Every number is counted once, in a sweep or as a stray, and the count in sweeps never falls.
+- You are given every sweep, and each has at least 3 + `confirmations` numbers. `open_sweeps`,
+  `finish` and `untangle` list them in the order that they began.
+- A sweep expands to exactly the numbers that `untangle` assigned to it, in order, or that `push`
+  gave its id, once you've followed what was `absorbed`. Those and its skipped values make up its
+  whole pattern, with no more or longer gaps than the options allow.
 - A sweep predicts exactly when it has had enough confirmations since it last stopped, has missed
-  fewer than `max_misses` times in a row, and its next value fits in an Int. That goes for a new
-  block too. Each skip counts as one miss and as no confirmation, so a sweep never predicts after
-  `max_misses` skips in a row.
-- `predictions` lists exactly the next `ahead` values of those sweeps that lie in the range, nearest
-  first and none twice. So it never lists a value outside, however far ahead you ask. A sweep's
-  values end before the first one that doesn't fit in an Int.
-- The range has no say in whether a candidate is a sweep, is trusted to predict, may skip to a
-  number or may lose its place.
-- A number counts as a hit exactly when `predictions()` listed it just before it came.
-- One prediction is counted each time that a sweep takes a number and then predicts a next value in
-  the range. It's wasted if it's no longer waiting and wasn't a hit. So if two sweeps predict the
-  same value and it comes once, only one has a hit, and the other's may be wasted.
-- The wasted count never falls. No count in a tracker's stats is negative, and both shares are from
-  0 to 1.
-- A number goes to a candidate if one expects it, or if a sweep may skip to it.
-- So does a number that lines up with two strays that the tracker still holds, if a place is free or
-  some candidate is idle, unless it's also evenly spaced with four numbers that the tracker
-  remembers. An idle candidate has missed and isn't predicting. The new number counts toward its
-  wait.
-- An outcome reports a skip exactly when no candidate expects the number and some sweep may skip to
-  it. Its `skipped` is then the shortest skip that's allowed.
-- `push` finishes a sweep only when every place is taken, and only one that's idle.
+  fewer than `max_misses` times in a row, and its next value fits in an Int. A skip counts as one
+  miss, and as no confirmation.
+- `predictions` lists exactly the next `ahead` values of those sweeps that lie in your range,
+  nearest first and none twice. A sweep's values end before the first that doesn't fit in an Int.
+- A number is a hit exactly when `predictions()` listed it just before it came. Every other next
+  value that was predicted in the range is still waiting or is wasted. Both shares are from 0 to 1.
+- A number goes to a candidate if one expects it. Otherwise, if any sweep may skip to it, it goes to
+  a candidate, and the outcome reports the shortest such skip.
+- A number that's evenly spaced with two strays that are still held goes to a candidate too, if a
+  place is free or its holder is idle, unless it's also evenly spaced with four remembered numbers.
+  An idle candidate is one that has missed and isn't predicting.
+- `push` finishes a sweep only when every place is taken, and only one that's idle by then.
+- The range has no say in whether a candidate is a sweep, predicts, may skip or may lose its place.
 - A tracker holds no more candidates and strays than the options allow, and remembers at most 4
-  times `recent_strays` numbers besides. No description has more than 34 levels of `nesting`.
-- `push`, `predictions`, `stats`, `open_sweeps`, `finish`, `untangle` and a sweep's `expand` and
-  `skipped_values` always end, and no number in the stream makes them panic.
-
-The proofs stop at these limits:
-- They don't say that any sweep is found, so a stray may not be random.
-- `ahead` has to be from 0 to 2^56, which is `Size.largest()`. Any other, such as `Int.max_value()`,
-  panics at your call. So does an option that its type doesn't allow, such as a `patience` of 0.
-- A tracker takes 2^56 numbers in all, which is over 20 years' worth, and `push` then panics. So
-  a program that says `must not panic` can't use a tracker. `must only panic explicitly` works.
-- They don't cover running out of memory or time. What `expand` and `predictions` take grows with
-  the sweep's size and with `ahead`.
-- Expanding a pattern that you've built or read yourself panics if its numbers don't fit in an Int.
-  So does `skipped_values`, if those don't. `at` returns none instead.
+  times `recent_strays` other numbers.
+- A tracker's calls, `untangle`, and a sweep's `expand` and `skipped_values` always end, and no
+  number in the stream makes them panic.
 
 ## What's only tested
-- That whole sweeps and blocks are found, and how deep they nest with a given `max_candidates`. The
-  search for hidden sweeps uses starts that are random and far apart, and for plain runs round ones
-  too.
-- Which of several candidates gets a number, which strays are held and which of them start one,
-  which numbers are remembered, and which are kept for a run.
-- That the range never changes which sweep a number is in, or whether it's a stray, over a whole
-  stream. Trackers with and without one are compared after every number.
-- That `predictions` stops looking into a sweep soon after it has left the range or begun to repeat,
-  and at once if the range is empty.
-- That an outcome's `skipped` is the size of the gap that its sweep records.
-- Which candidate loses its place, and that sweeps which have ended don't keep new ones out.
-- The order of predictions that are equally far ahead, and that a range keeps it.
-- That each share is the right fraction, and the hits and wasted predictions in `untangle`'s report.
-- The text of a description, that patterns and options read back as stored, that damaged patterns
-  don't, and `==` on sweeps.
-- That a new program can add the package with no error, and that the example above prints what it
-  shows. `stet test --scripts` checks both. That takes seconds, or about a minute the first time on
-  a machine, since adding the package proves it. `sh slow/install.sh` always starts with an empty
-  cache, and also releases the program, so run that by hand before you ship.
+**It isn't proved that any sweep is found,** so a stray may not be random. The tests hide sweeps in
+generated streams and look for them, and compare the tracker with a slow model. They also cover:
+- which candidate gets a number or loses its place, and which strays are held or start a candidate
+- how deep blocks nest, and that sweeps which have ended don't keep new ones out
+- that the range never changes which sweep a number is in, over a whole stream
+- the order of predictions that are equally far ahead, and that a huge `ahead` answers promptly
+- that each share is the right fraction, that an outcome's `skipped` matches its sweep's gap, and
+  the hits and waste in `untangle`'s report
+- the text of a description, `==` on sweeps, and stored data
+- that a new program can add the package, and that the example prints what it shows
 
-The tests include a comparison with a slow model on generated streams, and a search for sweeps that
-were hidden in one.
+`stet prove` checks the proofs, and `stet test --scripts` runs the tests. Before you ship, run
+`sh slow/install.sh` too, which takes a few minutes to release the example from an empty cache.
+
+## Options
+| Option | Default | Meaning |
+|-|-|-|
+| `max_candidates` | 16 | This is the number of places. See Limits for how many you need. |
+| `recent_strays` | 64 | This many of the latest strays may start a candidate. Noise uses them up too, so use at least twice the count of sweeps and noise in one turn. With 32 random numbers after each of its own, a scan needs 66. |
+| `confirmations` | 2 | This many expected numbers have to follow a candidate's first three. A sweep that has stopped needs this many again. |
+| `patience` | 24 | A candidate misses each time that this many numbers go by without the one it expects. For n sweeps that take turns, use at least n. |
+| `max_misses` | 3 | A sweep stops after this many misses in a row. |
+| `row_pause` | 1000 | This many numbers may go by between a block's first rows, while short candidates want their places. A sweep that has ended can keep those out for 3 times this, plus 3 times as long as it lasted. |
+| `max_skip` | 0 | A sweep may pass over this many values at once, up to 100. With 0, a hole ends its sweep. |
+| `max_gaps` | 256 | One sweep may have this many gaps, at 16 bytes each. |
+| `min_prediction`, `max_prediction` | none | These are the lowest and highest values worth preparing for, which make up the **range**. |
+
+## The finer rules
+**Runs.** A number goes to a candidate that expects it, or else to a sweep that may skip to it.
+Otherwise it starts a candidate if it's evenly spaced with two recent strays, by any stride,
+including 0. A candidate's numbers count as strays until it has 3 + `confirmations` of them.
+
+Runs that take turns from round starts can line up with each other, as 0, 1000 and 2000 do. So a
+number that's evenly spaced with four recent ones that no sweep took is usually kept for that run.
+Such runs begin about four turns late, and a long first turn may come out as a sweep itself.
+
+**Blocks.** Three equal runs, one after another at a steady offset, become a block, and three equal
+blocks nest in the same way. A new block is confirmed by the numbers of its third row since that row
+last stopped, apart from any that it skipped to. Its last row may be short.
+
+**Skipping.** With a tenth of its pages missing, a scan of 10,000 is about 600 sweeps. With a
+`max_skip` of 4 it's a handful, and about 90% of it is predicted.
+- A sweep may skip while it predicts and has fewer than `max_gaps` gaps, even across a row's end.
+  The shortest skip wins, and then the sweep that had a number most recently.
+- The values that it passes over are one gap, which comes `after` a count of its numbers. One that
+  comes late never fills it. Row sizes count them, but `size`, `expand`, `at` and the stats don't.
+- A skip is no hit and no confirmation. It's one more miss, and misses stay in a row until the sweep
+  gets the very number that it expects. A skip that stops a sweep still keeps its number.
+- Rows are equal if they cover equally many values, and join only if they have at most `max_gaps`
+  gaps in all. The block keeps its third row's misses.
+
+**The range.** Values outside it are left out of `predictions`, and the rest keep their order. A
+sweep looks no further ahead to make up for them, and they're never hits or wasted. The range
+doesn't filter the stream, so a sweep outside it carries on as usual. If the lowest value is above
+the highest, nothing is listed.
+
+**The hit rate.** It's the share of predicted next values that came before their sweep stopped,
+skipped them, was finished or became a row. It leaves out those that still may come. If two sweeps
+predict a value that comes once, only one has a hit.
+
+## Limits
+**Places**
+- A run needs one place, and a block that's d deep needs 2d - 1, counting a run as 1 deep. So the
+  default suits 16 runs, 5 plain blocks, or one block that's 8 deep. A deeper one comes out in
+  pieces, and no description has more than 34 levels of `nesting`.
+- Leave two places to spare for blocks that follow other sweeps, and four for runs that take turns
+  from round starts. With fewer, some of their numbers can stay strays for good.
+- With too many sweeps at once, everything can look random, as 8 blocks with rows of 4 do by
+  default. Noise with very few distinct values looks orderly, since each makes a run of stride 0.
+
+**Shapes**
+- Two equal runs stay two sweeps, and rows of two numbers come out as two runs. Rows that overlap,
+  such as 0 to 7 and then 4 to 11, often come out as runs too.
+- `row_pause` only protects rows of at least 3 + `confirmations` numbers. A shorter row can lose its
+  place after a pause of `patience`.
+- Rows so close that one can skip to the next become a run with gaps, so keep `max_skip` below the
+  count of values between rows.
+- A hole among a run's first 3 + `confirmations` numbers still ends it. Until a block is found, a
+  row that lacks its first or last value doesn't match.
+- A scan that starts among holes can be taken for several runs, such as its odd and even pages. With
+  a `max_skip` of 4, two million pages with a tenth missing come out as several thousand sweeps, or
+  about twenty with a `max_gaps` of a million and a `max_misses` of 8.
+
+**Time and memory,** which the proofs don't cover
+- A number takes tens of nanoseconds in a long sweep, and a few hundred if it's random, as
+  bench/main.stet measures. Large options cost far more: a few microseconds with a `max_skip` of 100
+  or 256 `recent_strays`, tens with 256 `max_candidates`, and over 100 with 1,024 `recent_strays`.
+- `predictions` stops looking into a sweep once it has left the range for good or only repeats, so a
+  huge `ahead` gives all that's left of a file. Until then each value takes time, so keep `ahead`
+  small if a sweep may be far from the range and moving toward it.
+- `at` takes time for each gap, so use `expand` to get many numbers.
+
+**Panics**
+- Your call panics if `ahead` isn't from 0 to 2^56, which is `Size.largest()`, or if an option is
+  invalid, such as a `patience` of 0.
+- `push` panics after 2^56 numbers, which is over 20 years' worth. So a program that uses a tracker
+  can say `must only panic explicitly`, but not `must not panic`.
+- A pattern that you've built or read yourself panics in `expand` or `skipped_values` if those
+  values don't fit in an Int. `at` returns none instead.
+
+## Stored data
+You can store a `Pattern` as JSON or bytes, and `Options` and `Stats` inside a record of your own.
+- All that earlier releases stored reads back, even if `stet check` asks you to give up `Pattern`'s
+  old data. Older patterns have no gaps, and older options have no range.
+- Releases from before skipping refuse today's bytes, and ignore the gaps in today's JSON, which
+  gives them the wrong numbers. Those from before the range refuse today's options as bytes, and
+  ignore their bounds in JSON.
+- A pattern is refused when it's read if its gaps are out of order, or if one comes after more
+  numbers than its `size`. Building such a pattern panics.

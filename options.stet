@@ -12,8 +12,8 @@ pub data Options {
   // How many progressions are followed at once. This also limits nesting: counting a plain run as 1
   // deep, it takes 2d - 1 places to find a block that's d deep.
   max_candidates: Positive = 16,
-  // How many of the latest strays may start a progression. To find n sweeps that take turns, this
-  // has to be at least 2n.
+  // How many of the latest strays may start a progression. Noise uses them up too, so to find n
+  // sweeps that take turns, with k random numbers in each turn, this has to be at least 2(n + k).
   recent_strays: StrayCount = 64,
   // How many expected numbers have to follow a candidate's first three before it counts as a sweep
   // and predicts. A sweep that has stopped needs this many again.

@@ -62,6 +62,13 @@ test "runs that take turns don't stay strays, however their starts and strides l
   expect untangle(numbers).stats.strays - noise_count <= 30 * runs.size
 }
 
+test "with few places, four to spare are enough for runs from round starts" (seed: u64) {
+  var rng = random.new(seed)
+  runs = any_turns(edit rng, 300)
+  options = Options { max_candidates: runs.size + 4 }
+  expect untangle(interleave(runs), options).stats.strays <= 30 * runs.size
+}
+
 test "runs whose turns line up are found with the least options that README.md advises" {
   count = each(3..=16)
   group_size = each(3, 4)
