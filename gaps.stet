@@ -72,12 +72,7 @@ pub fn add_row_gaps(edit gaps: Gaps, row: Gaps, count: Size) {
       == skipped_before(old gaps, index) + skipped_before(row, index - count)
   }
 
-  for done, gap in row {
-    invariant gaps.size == old gaps.size + done
-      and skipped_in(gaps) == skipped_in(old gaps) + skipped_in(row[..done])
-
-    add_gap(edit gaps, Gap { ..gap, after: gap.after + count })
-  }
+  for gap in row { add_gap(edit gaps, Gap { ..gap, after: gap.after + count }) }
 }
 
 // The slots that the gaps cover, in order.

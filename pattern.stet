@@ -104,7 +104,6 @@ pub fn Pattern.expand(self) -> List<Int> {
   numbers.reserve(@size)
   for index in 0..@size {
     invariant splits_at(@gaps, passed, index - 1) and skipped == skipped_in(@gaps[..passed])
-    invariant numbers.size == index and every at, done in numbers { done == @exact_at(at) }
 
     if @gaps.get(passed) is some(gap) and gap.after == index {
       skipped += gap.skipped

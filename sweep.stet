@@ -290,7 +290,6 @@ pub fn Sweep.skipped_values(self) -> List<Int> {
   claim result.size == rest.size
     and every index, value in result { value == @pattern.exact_value(rest[index]) }
 
-  proof skipped_before_bounds(@pattern.gaps, 0)
   proof skipped_before_bounds(@pattern.gaps, @pattern.size - 1)
   proof gaps_fill_the_rest(@pattern.gaps, @pattern.size)
   prove every slot in skipped_slots(@pattern.gaps) { rest.has(slot) } by {

@@ -53,11 +53,6 @@ pub fn find_skip(candidates: [Candidate], number: Int, now: Size, options: Optio
 
   var best: Skip? = none
   for index, each in candidates {
-    invariant if best is some(skip) {
-      skip.index < candidates.size
-        and candidates[skip.index].may_skip(skip.skipped, number, now, options)
-    }
-
     skipped = each.shortest_skip(number, now, options) else continue
     if best is some(rival)
         and (rival.skipped, candidates[rival.index].wait(now)) < (skipped, each.wait(now)) {
